@@ -1,0 +1,54 @@
+// Tilings of the hexagon, which are also pictures of stacks of cubes.
+//
+// A diamond is two triangles that share an edge, and it's named by that edge, which it covers. The
+// edge's axis is the diamond's direction: in the room, it's a cube's face that looks along that
+// axis.
+import ./grid { Axis, Edge, Hexagon, Point, Triangle }
+
+pub type Tiling { pub readonly hexagon: Hexagon, pub readonly diamonds: Set<Edge> }
+
+// The room with no cubes in it: a floor and two walls.
+pub fn Tiling.empty_room(hexagon: Hexagon) -> Tiling {
+  var diamonds = Set<Edge>()
+  for edge in hexagon.inner_edges() {
+    if is_in_empty_room(edge) { diamonds.add(edge) }
+  }
+
+  Tiling { hexagon, diamonds }
+}
+
+fn is_in_empty_room(diamond: Edge) -> Bool {
+  Point { x, y } = diamond.start
+  match diamond.axis {
+    :x => x < 0 and x < y
+    :y => y < 0 and y < x
+    :z => x > 0 and y > 0
+  }
+}
+
+pub fn Tiling.covers(self, edge: Edge) -> Bool { @diamonds.has(edge) }
+
+// Returns the direction of the diamond that one of the hexagon's triangles belongs to.
+pub fn Tiling.direction(self, triangle: Triangle) -> Axis {
+  if @covers(triangle.edge(:x)) { :x } else if @covers(triangle.edge(:y)) { :y } else { :z }
+}
+
+// A fold is an inner edge that separates diamonds of different directions.
+pub fn Tiling.is_fold(self, edge: Edge) -> Bool {
+  @hexagon.is_inner(edge) and @direction(edge.triangle(:left)) != @direction(edge.triangle(:right))
+}
+
+// A cube can only go into a nook, where it has something below it and behind it on both sides. In
+// the picture, a nook is a point where three diamonds meet, and the cube turns them around. Returns
+// false if there's no nook at the point.
+pub fn Tiling.add_cube(edit self, point: Point) -> Bool {
+  if not @hexagon.has_point(point) { return false }
+  if not Axis.all.all(axis => @covers(Edge { start: point.back(axis), axis })) { return false }
+
+  for axis in Axis.all {
+    @diamonds.swap_remove(Edge { start: point.back(axis), axis })
+    @diamonds.add(Edge { start: point, axis })
+  }
+
+  true
+}
