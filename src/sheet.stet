@@ -1,0 +1,72 @@
+// Lays out the two pages. Each is 180 by 240 mm, which fits both A4 and Letter paper.
+import markup
+import ./grid { Edge, Hexagon, Point }
+import ./picture { column_width, edge_length, ink }
+import ./puzzle { Puzzle }
+
+// This isn't given the key, so it can't give it away.
+pub fn puzzle_sheet(hexagon: Hexagon, clues: Set<Edge>, seed: u64) -> Text {
+  edges = hexagon.inner_edges()
+  drawing = [picture.grid_lines(edges), picture.rim(hexagon), bold_edges(hexagon, clues)]
+  page("Diamonds That Become Cubes", hexagon, seed, drawing, """
+    <text x="360" y="88">Tile the hexagon with diamonds, each made of two small triangles.</text>
+    <text x="360" y="110">Every bold edge must separate two diamonds of different directions.</text>
+    <text x="360" y="132">There is only one way. Try it flat, or imagine cubes stacked in a corner.</text>
+    {examples()}
+    """)
+}
+
+pub fn key_sheet(puzzle: Puzzle, seed: u64) -> Text {
+  hexagon = puzzle.key.hexagon
+  faces = picture.diamonds(puzzle.key.diamonds.keys())
+  drawing = [faces, picture.rim(hexagon), bold_edges(hexagon, puzzle.clues)]
+  page("Diamonds That Become Cubes: Key", hexagon, seed, drawing, """
+    <text x="360" y="88">Shade each direction differently, and a stack of cubes appears.</text>
+    <text x="360" y="110">The pale diamonds face up. Every bold edge is a fold between two faces.</text>
+    """)
+}
+
+// They're drawn in the grid's order, so that the file doesn't show how they were chosen.
+fn bold_edges(hexagon: Hexagon, clues: Set<Edge>) -> Html {
+  picture.bold_edges(hexagon.inner_edges().filter(edge => clues.has(edge)))
+}
+
+// The drawing is scaled to fill the middle of the page, whatever the hexagon's size.
+fn page(title: Str, hexagon: Hexagon, seed: u64, drawing: [Html], captions: Html) -> Text {
+  margin = 6
+  half_width = hexagon.size * column_width + margin
+  half_height = hexagon.size * edge_length + margin
+  view = "{-half_width} {-half_height} {2 * half_width} {2 * half_height}"
+  svg: Html = """
+    <svg xmlns="http://www.w3.org/2000/svg" width="180mm" height="240mm" viewBox="0 0 720 960">
+    <title>{title}</title>
+    <rect width="720" height="960" fill="white"/>
+    <g font-family="Helvetica, Arial, sans-serif" font-size="16" text-anchor="middle" fill="{ink}">
+    <text x="360" y="52" font-size="30" font-weight="bold">{title}</text>
+    {captions}
+    <text x="360" y="946" font-size="12">Size {hexagon.size}, seed {seed}</text>
+    </g>
+    <svg id="hexagon" x="20" y="152" width="680" height="640" viewBox="{view}">{drawing}</svg>
+    </svg>
+    """
+
+  svg.xml() + "\n"
+}
+
+// Shows one right way and both wrong ways to lay diamonds at an upright bold edge.
+fn examples() -> Html {
+  bold = Edge { start: Point { x: 0, y: 0 }, axis: :z }
+  on_left = bold.triangle(:left).edge(:x)
+  on_right = bold.triangle(:right)
+  different = example(140, bold, [on_left, on_right.edge(:y)], "Right: two directions")
+  same = example(360, bold, [on_left, on_right.edge(:x)], "Wrong: one direction")
+  covered = example(580, bold, [bold], "Wrong: the edge is covered")
+  "{different}{same}{covered}"
+}
+
+fn example(center: Int, bold: Edge, diamonds: [Edge], caption: Str) -> Html {
+  """
+    <g transform="translate({center} 868) scale(0.6)">{picture.diamonds(diamonds)}{picture.bold_edges([bold])}</g>
+    <text x="{center}" y="908" font-size="14">{caption}</text>
+    """
+}
