@@ -58,9 +58,9 @@ fn examples() -> Html {
   bold = Edge { start: Point { x: 0, y: 0 }, axis: :z }
   on_left = bold.triangle(:left).edge(:x)
   on_right = bold.triangle(:right)
-  different = example(140, bold, [on_left, on_right.edge(:y)], "Right: two directions")
-  same = example(360, bold, [on_left, on_right.edge(:x)], "Wrong: one direction")
-  covered = example(580, bold, [bold], "Wrong: the edge is covered")
+  different = example(140, bold, [on_left, on_right.edge(:y)], "Yes: two directions")
+  same = example(360, bold, [on_left, on_right.edge(:x)], "No: one direction")
+  covered = example(580, bold, [bold], "No: the edge is covered")
   "{different}{same}{covered}"
 }
 
