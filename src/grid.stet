@@ -41,6 +41,9 @@ pub fn Point.back(self, axis: Axis) -> Point {
   }
 }
 
+// Returns the edge that ends at this point.
+pub fn Point.edge_in(self, axis: Axis) -> Edge { Edge { start: @back(axis), axis } }
+
 // Returns the axis that follows this one, going forward around a triangle on the given side.
 pub fn Axis.next(self, side: Side) -> Axis {
   match (self, side) {
@@ -96,17 +99,32 @@ pub fn Hexagon.is_inner(self, edge: Edge) -> Bool {
 }
 
 pub fn Hexagon.inner_edges(self) -> List<Edge> {
+  claim every edge: Edge { result.has(edge) == @is_inner(edge) }
+
   var edges = List<Edge>()
-  for x in -@size..=@size {
-    for y in -@size..=@size {
-      for axis in Axis.all {
-        edge = Edge { start: Point { x, y }, axis }
-        if @is_inner(edge) { edges.push(edge) }
+  for x in -@size..@size + 1 {
+    invariant every edge: Edge { edges.has(edge) == (@is_inner(edge) and edge.start.x < x) }
+
+    for y in -@size..@size + 1 {
+      invariant every edge: Edge {
+        edges.has(edge)
+          == (@is_inner(edge) and (edge.start.x < x or edge.start.x == x and edge.start.y < y))
       }
+
+      edges.append(@inner_edges_from(Point { x, y }))
     }
   }
 
   edges
+}
+
+fn Hexagon.inner_edges_from(self, start: Point) -> List<Edge> {
+  claim every edge: Edge {
+    result.has(edge) == (@is_inner(edge) and edge.start == start)
+  }
+
+  edges = [Edge { start, axis: :x }, Edge { start, axis: :y }, Edge { start, axis: :z }]
+  edges.filter(edge => @is_inner(edge))
 }
 
 // Returns the six corners, clockwise from the top.

@@ -4,16 +4,19 @@
 // edge's axis is the diamond's direction: in the room, it's a cube's face that looks along that
 // axis.
 import ./grid { Axis, Edge, Hexagon, Point, Triangle }
+import ./rules { as_spec, diamonds_on, is_tiling }
+
+part proofs/tiling
 
 pub type Tiling { pub readonly hexagon: Hexagon, pub readonly diamonds: Set<Edge> }
+  claim is_tiling(@hexagon, as_spec(@diamonds))
 
 // The room with no cubes in it: a floor and two walls.
 pub fn Tiling.empty_room(hexagon: Hexagon) -> Tiling {
-  var diamonds = Set<Edge>()
-  for edge in hexagon.inner_edges() {
-    if is_in_empty_room(edge) { diamonds.add(edge) }
-  }
+  claim result.hexagon == hexagon
 
+  diamonds = Set.of(hexagon.inner_edges().filter(edge => is_in_empty_room(edge)))
+  proof empty_room_is_tiled(hexagon, as_spec(diamonds))
   Tiling { hexagon, diamonds }
 }
 
@@ -42,13 +45,26 @@ pub fn Tiling.is_fold(self, edge: Edge) -> Bool {
 // the picture, a nook is a point where three diamonds meet, and the cube turns them around. Returns
 // false if there's no nook at the point.
 pub fn Tiling.add_cube(edit self, point: Point) -> Bool {
-  if not @hexagon.has_point(point) { return false }
-  if not Axis.all.all(axis => @covers(Edge { start: point.back(axis), axis })) { return false }
+  claim @hexagon == old @hexagon
 
-  for axis in Axis.all {
-    @diamonds.swap_remove(Edge { start: point.back(axis), axis })
+  if not @hexagon.has_point(point) { return false }
+  if not Axis.all.all(axis => @covers(point.edge_in(axis))) { return false }
+
+  spec before = as_spec(@diamonds)
+  for at, axis in Axis.all {
+    invariant every edge: Edge {
+      @diamonds.has(edge)
+        == if Int(edge.axis) < at {
+          is_after_cube(@hexagon, before, point, edge)
+        } else {
+          before.has(edge)
+        }
+    }
+
+    @diamonds.swap_remove(point.edge_in(axis))
     @diamonds.add(Edge { start: point, axis })
   }
 
+  proof cube_keeps_tiling(@hexagon, before, as_spec(@diamonds), point)
   true
 }

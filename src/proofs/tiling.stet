@@ -1,0 +1,55 @@
+// Why the empty room is a tiling, and adding a cube keeps it one.
+part of tiling
+
+proof fn empty_room_is_tiled(hexagon: Hexagon, diamonds: SpecSet<Edge>) {
+  require every edge: Edge {
+    diamonds.has(edge) == (hexagon.is_inner(edge) and is_in_empty_room(edge))
+  }
+
+  claim is_tiling(hexagon, diamonds)
+
+  prove every triangle: Triangle {
+    if hexagon.has_triangle(triangle) { diamonds_on(diamonds, triangle) == 1 }
+  } by {
+    cases triangle.side
+  }
+}
+
+spec fn is_after_cube(hexagon: Hexagon, before: SpecSet<Edge>, point: Point, edge: Edge) -> Bool {
+  require hexagon.has_point(point)
+
+  edge.start == point or (before.has(edge) and edge != point.edge_in(edge.axis))
+}
+
+proof fn cube_keeps_tiling(
+  hexagon: Hexagon,
+  before: SpecSet<Edge>,
+  after: SpecSet<Edge>,
+  point: Point,
+) {
+  require is_tiling(hexagon, before), hexagon.has_point(point)
+  require before.has(point.edge_in(:x)),
+    before.has(point.edge_in(:y)),
+    before.has(point.edge_in(:z))
+  require every edge: Edge {
+    after.has(edge) == is_after_cube(hexagon, before, point, edge)
+  }
+
+  claim is_tiling(hexagon, after)
+
+  prove hexagon.is_inner(point.edge_in(:x)),
+    hexagon.is_inner(point.edge_in(:y)),
+    hexagon.is_inner(point.edge_in(:z))
+  prove every edge: Edge {
+    if after.has(edge) { hexagon.is_inner(edge) }
+  } by {
+    cases edge.axis
+  }
+
+  prove every triangle: Triangle {
+    if hexagon.has_triangle(triangle) { diamonds_on(after, triangle) == 1 }
+  } by {
+    prove diamonds_on(before, triangle) == 1
+    cases triangle.side
+  }
+}
