@@ -22,3 +22,33 @@ pub spec fn diamonds_on(diamonds: SpecSet<Edge>, triangle: Triangle) -> Int {
     + Int(diamonds.has(triangle.edge(:y)))
     + Int(diamonds.has(triangle.edge(:z)))
 }
+
+pub spec fn direction_on(diamonds: SpecSet<Edge>, triangle: Triangle) -> Axis {
+  if diamonds.has(triangle.edge(:z)) {
+    :z
+  } else if diamonds.has(triangle.edge(:y)) {
+    :y
+  } else {
+    :x
+  }
+}
+
+// No diamond covers the edge, and the two beside it have different directions.
+pub spec fn separates(hexagon: Hexagon, diamonds: SpecSet<Edge>, edge: Edge) -> Bool {
+  hexagon.is_inner(edge)
+    and not diamonds.has(edge)
+    and direction_on(diamonds, edge.triangle(:left))
+      != direction_on(diamonds, edge.triangle(:right))
+}
+
+pub spec fn is_solution(hexagon: Hexagon, clues: SpecSet<Edge>, diamonds: SpecSet<Edge>) -> Bool {
+  is_tiling(hexagon, diamonds) and every clue: Edge {
+    if clues.has(clue) { separates(hexagon, diamonds, clue) }
+  }
+}
+
+pub spec fn is_only_solution(hexagon: Hexagon, clues: SpecSet<Edge>, key: SpecSet<Edge>) -> Bool {
+  is_solution(hexagon, clues, key) and every other: SpecSet<Edge> {
+    if is_solution(hexagon, clues, other) { other == key }
+  }
+}

@@ -4,7 +4,8 @@
 // edge's axis is the diamond's direction: in the room, it's a cube's face that looks along that
 // axis.
 import ./grid { Axis, Edge, Hexagon, Point, Triangle }
-import ./rules { as_spec, diamonds_on, is_tiling }
+import ./rules { as_spec, diamonds_on, is_tiling, separates }
+import ./proofs/folds
 
 part proofs/tiling
 
@@ -38,6 +39,13 @@ pub fn Tiling.direction(self, triangle: Triangle) -> Axis {
 
 // A fold is an inner edge that separates diamonds of different directions.
 pub fn Tiling.is_fold(self, edge: Edge) -> Bool {
+  claim result == separates(@hexagon, as_spec(@diamonds), edge) by {
+    if @hexagon.is_inner(edge) {
+      folds.one_diamond_beside(@hexagon, as_spec(@diamonds), edge, :left)
+      folds.one_diamond_beside(@hexagon, as_spec(@diamonds), edge, :right)
+    }
+  }
+
   @hexagon.is_inner(edge) and @direction(edge.triangle(:left)) != @direction(edge.triangle(:right))
 }
 
