@@ -9,6 +9,8 @@ pub spec fn as_spec(edges: Set<Edge>) -> SpecSet<Edge> { SpecSet.of(edges.keys()
 
 // Every diamond lies in the hexagon, and every small triangle belongs to exactly one.
 pub spec fn is_tiling(hexagon: Hexagon, diamonds: SpecSet<Edge>) -> Bool {
+  opaque
+
   (every edge: Edge {
     if diamonds.has(edge) { hexagon.is_inner(edge) }
   })
@@ -35,6 +37,8 @@ pub spec fn direction_on(diamonds: SpecSet<Edge>, triangle: Triangle) -> Axis {
 
 // No diamond covers the edge, and the two beside it have different directions.
 pub spec fn separates(hexagon: Hexagon, diamonds: SpecSet<Edge>, edge: Edge) -> Bool {
+  opaque
+
   hexagon.is_inner(edge)
     and not diamonds.has(edge)
     and direction_on(diamonds, edge.triangle(:left))
@@ -50,5 +54,12 @@ pub spec fn is_solution(hexagon: Hexagon, clues: SpecSet<Edge>, diamonds: SpecSe
 pub spec fn is_only_solution(hexagon: Hexagon, clues: SpecSet<Edge>, key: SpecSet<Edge>) -> Bool {
   is_solution(hexagon, clues, key) and every other: SpecSet<Edge> {
     if is_solution(hexagon, clues, other) { other == key }
+  }
+}
+
+// Every tiling that keeps the other clues keeps this one too.
+pub spec fn is_implied(hexagon: Hexagon, others: SpecSet<Edge>, clue: Edge) -> Bool {
+  every diamonds: SpecSet<Edge> {
+    if is_solution(hexagon, others, diamonds) { separates(hexagon, diamonds, clue) }
   }
 }
