@@ -5,15 +5,18 @@
 // another: the second has to rise at least as far as the first. A clue ties two pairs of points
 // together. If the other rules already tie them, through chains of pulls, then the clue adds
 // nothing.
-import ./grid { Axis, Edge, Point, Side }
-import ./proofs/rise { fold_ties_points, rise, rise_along }
-import ./rules { as_spec, is_implied, is_solution, separates }
+import ./grid { Axis, Edge, Point, Side, Triangle }
+import ./proofs/rise { change, fold_has_level_apexes, fold_ties_points, rise, rise_along, to_apex }
+import ./rules { as_spec, diamonds_on, is_implied, is_solution, is_tiling, separates }
 import ./tiling { Tiling }
 
-part proofs/solver
+part proofs/pulls, proofs/search, proofs/second_tiling
 
-// The ways that a point can pull another, along or across an edge with a given axis.
-type Link = forward | back | across_left | across_right
+// A point can pull twelve others, along or across the edges near it.
+type Way = forward | back | across_left | across_right
+data Link { axis: Axis, way: Way }
+
+const links: List<Link> = Axis.all.flat_map(axis => Way.all.map(way => Link { axis, way }))
 
 pub spec fn fits(key: Tiling, clues: Set<Edge>) -> Bool {
   is_solution(key.hexagon, as_spec(clues), as_spec(key.diamonds))
@@ -23,51 +26,57 @@ pub spec fn fits(key: Tiling, clues: Set<Edge>) -> Bool {
 // key.
 pub fn is_needed(key: Tiling, others: Set<Edge>, clue: Edge) -> Bool {
   proved require fits(key, others), separates(key.hexagon, as_spec(key.diamonds), clue)
-  claim result or is_implied(key.hexagon, as_spec(others), clue)
+  claim result == not is_implied(key.hexagon, as_spec(others), clue)
 
   // The clue's end always pulls its start, as it does on any edge that isn't covered.
   is_tied = pulls(key, others, clue.start, clue.end())
     and pulls(key, others, clue.apex(:left), clue.apex(:right))
     and pulls(key, others, clue.apex(:right), clue.apex(:left))
-  proof if is_tied { ties_imply_clue(key, others, clue) }
+  proof if is_tied {
+    ties_imply_clue(key, others, clue)
+  } else {
+    loose_pair_needs_clue(key, others, clue)
+  }
+
   not is_tied
 }
 
 // Searches, nearest first, for a chain of pulls from one point to another.
 fn pulls(key: Tiling, clues: Set<Edge>, from: Point, to: Point) -> Bool {
   proved require fits(key, clues), key.hexagon.has_point(from)
-  claim if result { follows(key, clues, from, to) }
+  claim if result { follows(key, clues, from, to) } else { can_rise_without(key, clues, from, to) }
 
-  proof follows_itself(key, clues, from)
   var reached = Set.of([from]), done = 0
+  proof search_starts(key, clues, from, to, reached)
   while done < reached.size {
-    invariant all_follow(key, clues, from, reached)
+    invariant is_search(key, clues, from, to, reached, done)
 
     point = reached.key_at(done)
-    prove reached.has(point)
+    proof next_point_follows(key, clues, from, to, reached, done)
     if point == to { return true }
 
-    for axis in Axis.all {
-      invariant all_follow(key, clues, from, reached)
-
-      for link in Link.all {
-        invariant all_follow(key, clues, from, reached)
-
-        next = pulled(key, clues, point, axis, link) else continue
-        proof pull_extends_chain(key, clues, from, point, axis, link, next)
-        reached.add(next)
-      }
-    }
-
+    spec before = reached
+    reached.extend(all_pulled(key, clues, point))
+    proof search_goes_on(key, clues, from, to, before, reached, done)
     done += 1
   }
 
+  proof finished_search_is_closed(key, clues, from, to, reached)
   false
 }
 
+fn all_pulled(key: Tiling, clues: Set<Edge>, point: Point) -> List<Point> {
+  proved require key.hexagon.has_point(point)
+  claim every next: Point { result.has(next) == is_pulled(key, clues, point, next) }
+
+  prove every link: Link { links.has(link) } by { cases link.axis, link.way }
+  links.filter_map(link => pulled(key, clues, point, link))
+}
+
 // Returns the point that `point` pulls by one link, if it does.
-fn pulled(key: Tiling, clues: Set<Edge>, point: Point, axis: Axis, link: Link) -> Point? {
-  match link {
+fn pulled(key: Tiling, clues: Set<Edge>, point: Point, link: Link) -> Point? {
+  axis = link.axis
+  match link.way {
     // A covered edge is a face's diagonal. Its near end can't rise alone, or it would overhang.
     // Edges on the rim and bold edges have to stay in view, so their two ends rise together.
     :forward => {

@@ -13,32 +13,19 @@ spec fn follows(key: Tiling, clues: Set<Edge>, from: Point, to: Point) -> Bool {
   }
 }
 
-spec fn all_follow(key: Tiling, clues: Set<Edge>, from: Point, points: Set<Point>) -> Bool {
-  every point: Point {
-    if points.has(point) {
-      key.hexagon.has_point(point) and follows(key, clues, from, point)
-    }
-  }
-}
-
-proof fn follows_itself(key: Tiling, clues: Set<Edge>, point: Point) {
-  claim follows(key, clues, point, point) by { unfold follows(key, clues, point, point) }
-}
-
 proof fn pull_extends_chain(
   key: Tiling,
   clues: Set<Edge>,
   from: Point,
   point: Point,
-  axis: Axis,
   link: Link,
   next: Point,
 ) {
   require fits(key, clues), key.hexagon.has_point(point), follows(key, clues, from, point)
-  require pulled(key, clues, point, axis, link) == some(next)
+  require pulled(key, clues, point, link) == some(next)
   claim key.hexagon.has_point(next), follows(key, clues, from, next)
 
-  pull_stays_inside(key, clues, point, axis, link, next)
+  pull_stays_inside(key, clues, point, link, next)
   unfold follows(key, clues, from, point)
   unfold follows(key, clues, from, next)
   prove every other: SpecSet<Edge> {
@@ -47,21 +34,14 @@ proof fn pull_extends_chain(
         <= rise(key.hexagon, as_spec(key.diamonds), other, next)
     }
   } by {
-    pull_holds(key, clues, other, point, axis, link, next)
+    pull_holds(key, clues, other, point, link, next)
   }
 }
 
-proof fn pull_stays_inside(
-  key: Tiling,
-  clues: Set<Edge>,
-  point: Point,
-  axis: Axis,
-  link: Link,
-  next: Point,
-) {
+proof fn pull_stays_inside(key: Tiling, clues: Set<Edge>, point: Point, link: Link, next: Point) {
   require fits(key, clues), key.hexagon.has_point(point)
-  require pulled(key, clues, point, axis, link) == some(next)
-  claim key.hexagon.has_point(next) by { cases link }
+  require pulled(key, clues, point, link) == some(next)
+  claim key.hexagon.has_point(next) by { cases link.way }
 }
 
 proof fn pull_holds(
@@ -69,24 +49,24 @@ proof fn pull_holds(
   clues: Set<Edge>,
   other: SpecSet<Edge>,
   point: Point,
-  axis: Axis,
   link: Link,
   next: Point,
 ) {
   require fits(key, clues),
     key.hexagon.has_point(point),
     is_solution(key.hexagon, as_spec(clues), other)
-  require pulled(key, clues, point, axis, link) == some(next)
+  require pulled(key, clues, point, link) == some(next)
   claim rise(key.hexagon, as_spec(key.diamonds), other, point)
     <= rise(key.hexagon, as_spec(key.diamonds), other, next)
 
-  if link is :forward {
+  axis = link.axis
+  if link.way is :forward {
     rise_along(key.hexagon, as_spec(key.diamonds), other, Edge { start: point, axis })
-  } else if link is :back {
+  } else if link.way is :back {
     prove point.edge_in(axis).end() == point
     rise_along(key.hexagon, as_spec(key.diamonds), other, point.edge_in(axis))
   } else {
-    toward: Side = if link is :across_left { :left } else { :right }
+    toward: Side = if link.way is :across_left { :left } else { :right }
     clue = Edge { start: point.forward(axis.next(toward)), axis }
     prove as_spec(clues).has(clue)
     prove point == clue.apex(:left) or point == clue.apex(:right) by { cases axis, toward }
