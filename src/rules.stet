@@ -63,3 +63,17 @@ pub spec fn is_implied(hexagon: Hexagon, others: SpecSet<Edge>, clue: Edge) -> B
     if is_solution(hexagon, others, diamonds) { separates(hexagon, diamonds, clue) }
   }
 }
+
+// Removing this clue would allow a second tiling.
+pub spec fn is_essential(
+  hexagon: Hexagon,
+  clues: SpecSet<Edge>,
+  key: SpecSet<Edge>,
+  clue: Edge,
+) -> Bool {
+  opaque
+
+  any other: SpecSet<Edge> {
+    other != key and is_solution(hexagon, clues.without(clue), other)
+  }
+}

@@ -6,6 +6,8 @@ import ./tiling { Tiling }
 // The stack fills between a third and two thirds of the room, rounded up, since one that's nearly
 // empty or nearly full makes a dull puzzle.
 pub fn random_stack(hexagon: Hexagon, edit rng: Rng) -> Tiling {
+  claim result.hexagon == hexagon
+
   room = hexagon.size.pow(3)
   stack_of(rng.between(room.ceil_div(3), (2 * room).ceil_div(3)), hexagon, edit rng)
 }
@@ -13,6 +15,7 @@ pub fn random_stack(hexagon: Hexagon, edit rng: Rng) -> Tiling {
 // Each cube goes into any of the nooks, with the same chance. A room that isn't full has one.
 fn stack_of(cubes: Int, hexagon: Hexagon, edit rng: Rng) -> Tiling {
   require cubes <= hexagon.size.pow(3)
+  claim result.hexagon == hexagon
 
   reach = hexagon.size - 1  // No nook is on the rim.
   var stack = Tiling.empty_room(hexagon), placed = 0
