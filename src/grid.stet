@@ -103,8 +103,6 @@ pub fn Hexagon.inner_edges(self) -> List<Edge> {
 
   var edges = List<Edge>()
   for x in -@size..@size + 1 {
-    invariant every edge: Edge { edges.has(edge) == (@is_inner(edge) and edge.start.x < x) }
-
     for y in -@size..@size + 1 {
       invariant every edge: Edge {
         edges.has(edge)

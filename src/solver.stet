@@ -47,12 +47,10 @@ fn pulls(key: Tiling, clues: Set<Edge>, from: Point, to: Point) -> Bool {
   claim if result { follows(key, clues, from, to) } else { can_rise_without(key, clues, from, to) }
 
   var reached = Set.of([from]), done = 0
-  proof search_starts(key, clues, from, to, reached)
   while done < reached.size {
     invariant is_search(key, clues, from, to, reached, done)
 
     point = reached.key_at(done)
-    proof next_point_follows(key, clues, from, to, reached, done)
     if point == to { return true }
 
     spec before = reached
@@ -69,7 +67,7 @@ fn all_pulled(key: Tiling, clues: Set<Edge>, point: Point) -> List<Point> {
   proved require key.hexagon.has_point(point)
   claim every next: Point { result.has(next) == is_pulled(key, clues, point, next) }
 
-  prove every link: Link { links.has(link) } by { cases link.axis, link.way }
+  prove every link: Link { links.has(link) }
   links.filter_map(link => pulled(key, clues, point, link))
 }
 

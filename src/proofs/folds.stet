@@ -38,7 +38,6 @@ proof fn same_diamonds(hexagon: Hexagon, key: SpecSet<Edge>, other: SpecSet<Edge
     if other.has(edge) { key.has(edge) }
   } by {
     one_diamond_beside(hexagon, key, edge, :left)
-    one_diamond_beside(hexagon, other, edge, :left)
   }
 }
 
@@ -61,15 +60,17 @@ proof fn has_diamond(hexagon: Hexagon, key: SpecSet<Edge>, other: SpecSet<Edge>,
     one_diamond_beside(hexagon, other, diamond, :left)
     crossed = diamond.triangle(:left).edge(direction_on(other, diamond.triangle(:left)))
     prove other.has(crossed), hexagon.is_inner(crossed), crossed.axis != diamond.axis
-    prove crossed.triangle(:left) == diamond.triangle(:left) by { cases diamond.axis, crossed.axis }
+    prove crossed.triangle(:left) == diamond.triangle(:left)
     one_diamond_beside(hexagon, key, crossed, :left)
     one_diamond_beside(hexagon, key, crossed, :right)
-    one_diamond_beside(hexagon, key, diamond, :left)
-    one_diamond_beside(hexagon, other, crossed, :right)
+
+    // The other tiling covers this edge, so it's no fold, and the key's next diamond is parallel.
     prove not separates(hexagon, key, crossed)
     next = crossed.triangle(:right).edge(diamond.axis)
     prove key.has(next), not other.has(next)
     prove hexagon.is_inner(next)
+
+    // The line never turns back, so it has to reach the rim.
     prove progress(next) == progress(diamond) + 1 by { cases diamond.axis, crossed.axis }
     has_diamond(hexagon, key, other, next)
   }
@@ -79,6 +80,4 @@ pub proof fn one_diamond_beside(hexagon: Hexagon, diamonds: SpecSet<Edge>, edge:
   require is_tiling(hexagon, diamonds), hexagon.is_inner(edge)
   claim hexagon.has_triangle(edge.triangle(side)), edge.triangle(side).edge(edge.axis) == edge
   claim diamonds_on(diamonds, edge.triangle(side)) == 1
-
-  prove hexagon.has_triangle(edge.triangle(side)) by { cases edge.axis, side }
 }

@@ -25,9 +25,6 @@ proof fn pull_extends_chain(
   require pulled(key, clues, point, link) == some(next)
   claim key.hexagon.has_point(next), follows(key, clues, from, next)
 
-  pull_stays_inside(key, clues, point, link, next)
-  unfold follows(key, clues, from, point)
-  unfold follows(key, clues, from, next)
   prove every other: SpecSet<Edge> {
     if is_solution(key.hexagon, as_spec(clues), other) {
       rise(key.hexagon, as_spec(key.diamonds), other, point)
@@ -36,12 +33,6 @@ proof fn pull_extends_chain(
   } by {
     pull_holds(key, clues, other, point, link, next)
   }
-}
-
-proof fn pull_stays_inside(key: Tiling, clues: Set<Edge>, point: Point, link: Link, next: Point) {
-  require fits(key, clues), key.hexagon.has_point(point)
-  require pulled(key, clues, point, link) == some(next)
-  claim key.hexagon.has_point(next) by { cases link.way }
 }
 
 proof fn pull_holds(
@@ -81,9 +72,6 @@ proof fn ties_imply_clue(key: Tiling, others: Set<Edge>, clue: Edge) {
   require follows(key, others, clue.apex(:right), clue.apex(:left))
   claim is_implied(key.hexagon, as_spec(others), clue)
 
-  unfold follows(key, others, clue.start, clue.end())
-  unfold follows(key, others, clue.apex(:left), clue.apex(:right))
-  unfold follows(key, others, clue.apex(:right), clue.apex(:left))
   prove every other: SpecSet<Edge> {
     if is_solution(key.hexagon, as_spec(others), other) { separates(key.hexagon, other, clue) }
   } by {

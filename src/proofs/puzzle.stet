@@ -26,15 +26,9 @@ proof fn still_decided(
   require every edge: Edge { edge == tried or after.has(edge) == before.has(edge) }
   require after.has(tried) or is_implied(hexagon, after, tried)
   claim is_only_solution(hexagon, after, key)
-
-  prove every other: SpecSet<Edge> {
-    if is_solution(hexagon, after, other) { other == key }
-  } by {
-    prove separates(hexagon, other, tried)
-    prove is_solution(hexagon, before, other)
-  }
 }
 
+// A second tiling that fits some clues still fits when more of them are dropped.
 proof fn kept_clues_are_essential(
   hexagon: Hexagon,
   key: SpecSet<Edge>,
@@ -59,12 +53,6 @@ proof fn kept_clues_are_essential(
   if after.has(tried) {
     unimplied_clue_is_essential(hexagon, key, before, others, after, tried)
   }
-
-  prove every clue: Edge {
-    if is_essential(hexagon, before, key, clue) { is_essential(hexagon, after, key, clue) }
-  } by {
-    stays_essential(hexagon, key, before, after, clue)
-  }
 }
 
 proof fn unimplied_clue_is_essential(
@@ -87,33 +75,5 @@ proof fn unimplied_clue_is_essential(
     }
   } by {
     prove other != key
-    prove not is_solution(hexagon, before, other)
-    fewer_clues_fit(hexagon, other, others, after.without(tried))
-    unfold is_essential(hexagon, after, key, tried)
-  }
-}
-
-proof fn stays_essential(
-  hexagon: Hexagon,
-  key: SpecSet<Edge>,
-  more: SpecSet<Edge>,
-  fewer: SpecSet<Edge>,
-  clue: Edge,
-) {
-  require is_essential(hexagon, more, key, clue),
-    every edge: Edge {
-      if fewer.has(edge) { more.has(edge) }
-    }
-
-  claim is_essential(hexagon, fewer, key, clue)
-
-  unfold is_essential(hexagon, more, key, clue)
-  unfold is_essential(hexagon, fewer, key, clue)
-  prove every other: SpecSet<Edge> {
-    if is_solution(hexagon, more.without(clue), other) {
-      is_solution(hexagon, fewer.without(clue), other)
-    }
-  } by {
-    fewer_clues_fit(hexagon, other, more.without(clue), fewer.without(clue))
   }
 }

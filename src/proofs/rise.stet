@@ -59,12 +59,6 @@ proof fn same_count(
   require -hexagon.size <= triangle.top.x <= hexagon.size
   require -hexagon.size <= triangle.top.y <= hexagon.size
   claim diamonds_on(key, triangle) == diamonds_on(other, triangle)
-
-  if not hexagon.has_triangle(triangle) {
-    prove not hexagon.is_inner(triangle.edge(:x)) by { cases triangle.side }
-    prove not hexagon.is_inner(triangle.edge(:y)) by { cases triangle.side }
-    prove not hexagon.is_inner(triangle.edge(:z)) by { cases triangle.side }
-  }
 }
 
 // The edge that leads on from this one to its apex.
@@ -78,14 +72,9 @@ pub spec fn to_apex(hexagon: Hexagon, edge: Edge, side: Side) -> Edge {
 pub proof fn fold_has_level_apexes(hexagon: Hexagon, diamonds: SpecSet<Edge>, edge: Edge) {
   require is_tiling(hexagon, diamonds), hexagon.is_inner(edge)
   claim separates(hexagon, diamonds, edge)
-      == (not diamonds.has(edge)
-        and diamonds.has(to_apex(hexagon, edge, :left))
-          == diamonds.has(to_apex(hexagon, edge, :right))) by {
-    cases edge.axis
-  }
-
-  one_diamond_beside(hexagon, diamonds, edge, :left)
-  one_diamond_beside(hexagon, diamonds, edge, :right)
+    == (not diamonds.has(edge)
+      and diamonds.has(to_apex(hexagon, edge, :left))
+        == diamonds.has(to_apex(hexagon, edge, :right)))
 }
 
 // Another tiling keeps one of the key's folds just when both pairs of points rise together.

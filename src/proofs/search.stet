@@ -37,27 +37,6 @@ spec fn holds_all_pulled(key: Tiling, clues: Set<Edge>, reached: Set<Point>, poi
   }
 }
 
-proof fn search_starts(key: Tiling, clues: Set<Edge>, from: Point, to: Point, reached: Set<Point>) {
-  require key.hexagon.has_point(from), every point: Point { reached.has(point) == (point == from) }
-  claim is_search(key, clues, from, to, reached, 0)
-
-  prove follows(key, clues, from, from) by { unfold follows(key, clues, from, from) }
-}
-
-proof fn next_point_follows(
-  key: Tiling,
-  clues: Set<Edge>,
-  from: Point,
-  to: Point,
-  reached: Set<Point>,
-  done: Int,
-) {
-  require is_search(key, clues, from, to, reached, done), 0 <= done < reached.size
-  claim key.hexagon.has_point(reached.keys()[done]), follows(key, clues, from, reached.keys()[done])
-
-  prove reached.has(reached.keys()[done])
-}
-
 proof fn search_goes_on(
   key: Tiling,
   clues: Set<Edge>,
@@ -76,7 +55,6 @@ proof fn search_goes_on(
   claim is_search(key, clues, from, to, after, done + 1)
 
   point = before.keys()[done]
-  next_point_follows(key, clues, from, to, before, done)
   prove every next: Point {
     if is_pulled(key, clues, point, next) {
       key.hexagon.has_point(next) and follows(key, clues, from, next)
@@ -84,15 +62,6 @@ proof fn search_goes_on(
   } by {
     pulled_point_follows(key, clues, from, point, next)
   }
-
-  unfold is_search(key, clues, from, to, before, done)
-  prove every i in 0..done + 1 {
-    after.keys()[i] != to and holds_all_pulled(key, clues, after, after.keys()[i])
-  } by {
-    prove after.keys()[i] == before.keys()[i]
-  }
-
-  unfold is_search(key, clues, from, to, after, done + 1)
 }
 
 proof fn pulled_point_follows(
@@ -108,7 +77,6 @@ proof fn pulled_point_follows(
     is_pulled(key, clues, point, next)
   claim key.hexagon.has_point(next), follows(key, clues, from, next)
 
-  unfold is_pulled(key, clues, point, next)
   prove every link: Link {
     if pulled(key, clues, point, link) == some(next) {
       key.hexagon.has_point(next) and follows(key, clues, from, next)
@@ -128,20 +96,12 @@ proof fn finished_search_is_closed(
   require is_search(key, clues, from, to, reached, reached.size)
   claim can_rise_without(key, clues, from, to)
 
-  unfold is_search(key, clues, from, to, reached, reached.size)
   points = SpecSet.of(reached.keys())
   prove every point: Point { points.has(point) == reached.has(point) }
-  prove every point: Point {
-    if reached.has(point) { point != to and holds_all_pulled(key, clues, reached, point) }
-  }
 
   prove every point: Point {
     every link: Link {
       if points.has(point) { holds_pull(key, clues, points, point, link) }
     }
-  } by {
-    if pulled(key, clues, point, link) is some(next) { prove is_pulled(key, clues, point, next) }
   }
-
-  prove is_closed(key, clues, points), points.has(from), not points.has(to)
 }

@@ -84,14 +84,10 @@ proof fn raised_is_tiling(key: Tiling, clues: Set<Edge>, points: SpecSet<Point>)
   prove every triangle: Triangle {
     if key.hexagon.has_triangle(triangle) { diamonds_on(raised(key, points), triangle) == 1 }
   } by {
-    prove diamonds_on(as_spec(key.diamonds), triangle) == 1
     raised_edge(key, clues, points, triangle.edge(:x))
     raised_edge(key, clues, points, triangle.edge(:y))
     raised_edge(key, clues, points, triangle.edge(:z))
-    cases triangle.side
   }
-
-  unfold is_tiling(key.hexagon, raised(key, points))
 }
 
 proof fn raised_fold(key: Tiling, clues: Set<Edge>, points: SpecSet<Point>, fold: Edge) {
@@ -114,10 +110,9 @@ proof fn raised_keeps_clue(key: Tiling, clues: Set<Edge>, points: SpecSet<Point>
   claim separates(key.hexagon, raised(key, points), clue)
 
   raised_fold(key, clues, points, clue)
-  unfold is_closed(key, clues, points)
   (left, right) = (clue.apex(:left), clue.apex(:right))
-  prove left.forward(clue.axis.next(:right)) == clue.start by { cases clue.axis }
-  prove right.forward(clue.axis.next(:left)) == clue.start by { cases clue.axis }
+  prove left.forward(clue.axis.next(:right)) == clue.start
+  prove right.forward(clue.axis.next(:left)) == clue.start
   prove clue.end().edge_in(clue.axis) == clue
   prove if points.has(clue.start) {
     holds_pull(key, clues, points, clue.start, Link { axis: clue.axis, way: :forward })

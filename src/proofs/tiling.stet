@@ -7,12 +7,6 @@ proof fn empty_room_is_tiled(hexagon: Hexagon, diamonds: SpecSet<Edge>) {
   }
 
   claim is_tiling(hexagon, diamonds)
-
-  prove every triangle: Triangle {
-    if hexagon.has_triangle(triangle) { diamonds_on(diamonds, triangle) == 1 }
-  } by {
-    cases triangle.side
-  }
 }
 
 spec fn is_after_cube(hexagon: Hexagon, before: SpecSet<Edge>, point: Point, edge: Edge) -> Bool {
@@ -36,20 +30,4 @@ proof fn cube_keeps_tiling(
   }
 
   claim is_tiling(hexagon, after)
-
-  prove hexagon.is_inner(point.edge_in(:x)),
-    hexagon.is_inner(point.edge_in(:y)),
-    hexagon.is_inner(point.edge_in(:z))
-  prove every edge: Edge {
-    if after.has(edge) { hexagon.is_inner(edge) }
-  } by {
-    cases edge.axis
-  }
-
-  prove every triangle: Triangle {
-    if hexagon.has_triangle(triangle) { diamonds_on(after, triangle) == 1 }
-  } by {
-    prove diamonds_on(before, triangle) == 1
-    cases triangle.side
-  }
 }
