@@ -37,3 +37,11 @@ test "different seeds make different puzzles" {
     expect puzzles[..at].all(earlier => earlier.clues != puzzle.clues)
   }
 }
+
+// People keep printed sheets. If this fails, their seeds no longer make their keys.
+test "a seed makes the same puzzle as it always has" {
+  puzzle = Puzzle.from_seed(Hexagon { size: 3 }, 7)
+  expect_sound(puzzle)
+  expect puzzle.clues.map(edge => "{edge.start.x},{edge.start.y},{edge.axis}").sorted().join(" ")
+    == "-1,-2,x -1,1,z -2,-2,y 0,0,z 0,1,y 1,-1,y 3,3,z"
+}
