@@ -16,3 +16,15 @@
 5. The key looks like cubes stacked in a corner, with one shade for each direction.
 6. The puzzle and its key show the same bold edges, and the puzzle gives nothing else away.
 7. The same size and seed always make the same puzzle, so a lost key can be made again.
+
+## Other rules that a user would notice
+- The stack fills between a third and two thirds of the room, rounded up, so it's never empty. At
+  size 1 it's always the one cube.
+- A bold edge is never on the rim, since it needs a diamond on each side.
+- Sizes up to 20,000 are accepted, as that's about the most whose edges fit in a Set. Time grows
+  faster than the fourth power of the size, so a size in the hundreds takes hours or more.
+- A new puzzle's seed is below a million, so that it's easy to copy. `--seed` takes any unsigned
+  64-bit number.
+- `--out` and `--key` replace files that exist. The puzzle is written first, and stays if the key
+  can't be saved. If both name one file, it keeps the puzzle, and the command exits with 2.
+- Puzzles aren't graded. The size is the only control over difficulty.
