@@ -22,7 +22,7 @@
   size 1 it's always the one cube.
 - A bold edge is never on the rim, since it needs a diamond on each side.
 - Sizes up to 20,000 are accepted, as that's about the most whose edges fit in a Set. Time grows
-  faster than the fourth power of the size, so a size in the hundreds takes hours or more.
+  faster than the fourth power of the size, so a size of several hundred would take hours.
 - A new puzzle's seed is below a million, so that it's easy to copy. `--seed` takes any unsigned
   64-bit number.
 - `--out` and `--key` replace files that exist. The puzzle is written first, and stays if the key

@@ -28,7 +28,8 @@ in cubes decides them without trying tilings, and src/proofs/ shows why that wor
 
 ## What's only tested
 - The grid's geometry, such as which edges make a triangle, which the proofs share with the code.
-  Up to size 4, a separate brute-force solver checks the four rules above without it.
+  They also assume that its arithmetic doesn't overflow, which is checked at run time. On sample
+  puzzles up to size 4, a separate brute-force solver checks the four rules above without it.
 - The drawing. Tests read small puzzles and keys back from the SVG, solve them again, and check the
   shading.
 - That the key is a true picture of stacked cubes, which is compared with a model in three dimensions.
