@@ -18,11 +18,21 @@ test "the puzzle is printed or saved, and the key is saved" with scenarios {
   })
 }
 
+test "a seed of any length reaches both sheets, at size 4 unless one is given" with scenarios {
+  seed = each(u64(0), 0x1_0000_0007, u64.max_value())
+  (puzzle, key) = expected_sheets(4, seed)
+  with_tool(() => {
+    expect run_command("--seed {seed} --key key.svg") == CommandResult { stdout: puzzle }
+    expect read_file("key.svg") == key
+  })
+}
+
 test "a new puzzle's seed makes it again, with its key" with scenarios {
   with_tool(() => {
     first = run_command("").stdout
     (_, some(rest)) = first.cut_text("Size 4, seed ") else panic("no seed on the sheet")
     seed = rest.cut('<').0.to_u64() else panic("the seed isn't a number")
+    expect seed < 1_000_000
     expect run_command("--seed {seed} --key key.svg") == CommandResult { stdout: first }
     expect read_file("key.svg") == expected_sheets(4, seed).1
     expect run_command("").stdout != first

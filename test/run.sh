@@ -16,3 +16,7 @@ test "$code" = 2
 # A puzzle far larger than anyone would solve has its 3 * 30 * 30 diamonds.
 "$PROGRAM" --size 30 --seed 18446744073709551615 --out large.svg --key large-key.svg
 test "$(grep -o 'class="diamonds" d="[^"]*"' large-key.svg | tr -cd Z | wc -c)" -eq 2700
+
+# Its bold edges are the ones that this seed has always made.
+bold=$(grep 'id="hexagon"' large.svg | grep -o 'class="bold" d="[^"]*"' | cksum)
+test "$bold" = "2623430846 8489"
