@@ -1,5 +1,6 @@
-// A slow solver that works flat, from the spec's words alone. It knows nothing about cubes, and
+// A plain solver that works flat, from the spec's words alone. It knows nothing about cubes, and
 // calls none of the program's code.
+import random
 
 // A place on the paper: its column to the right of the center, and how many half edges below it.
 pub type Dot = (Int, Int)
@@ -40,40 +41,73 @@ pub fn separates(diamonds: [Shape], bold: Shape) -> Bool {
     and direction(one) != direction(other)
 }
 
-// Returns the tilings that fit the clues, each in sorted order. It stops when it has found `most`.
-pub fn solutions(size: Int, clues: [Shape], most: Int) -> List<List<Shape>> {
-  var laid = List<Shape>(), found = List<List<Shape>>()
-  lay(triangles(size), clues, most, edit laid, edit found)
+// A place where a diamond could go. `halves` are the positions of its two triangles in the list of
+// them all, and `beside` has those of the bold edges along its sides.
+type Spot { shape: Shape, direction: Shape, halves: List<Int>, beside: List<Int> }
+
+// Returns each pair of triangles that share a side which isn't bold.
+fn spots(all: [Shape], clues: [Shape]) -> List<Spot> {
+  var first_with = Map<Shape, Int>(), found = List<Spot>()
+  for at, triangle in all {
+    for tip in triangle {
+      side = triangle.filter(dot => dot != tip)
+      other = first_with.get_or_insert(side, at)
+      if other == at or clues.has(side) { continue }
+
+      shape = (all[other] + [tip]).sorted()
+      beside = positions(clues.size).filter(clue => includes(shape, clues[clue]))
+      found.push(Spot { shape, direction: direction(shape), halves: [other, at], beside })
+    }
+  }
+
   found
 }
 
-fn lay(
-  bare: [Shape],
-  clues: [Shape],
+fn positions(count: Int) -> List<Int> { List.filled_by(count, at => at) }
+
+// Two diamonds clash if they overlap, or have the same direction on both sides of a bold edge.
+fn clash(one: Spot, other: Spot) -> Bool {
+  one.halves.any(half => other.halves.has(half))
+    or one.beside.any(clue => other.beside.has(clue)) and one.direction == other.direction
+}
+
+type Search {
+  triangles: Int,
+  spots: List<Spot>,
   most: Int,
-  edit laid: List<Shape>,
-  edit found: List<List<Shape>>,
-) {
-  first = bare.first() else {
-    if clues.all(bold => separates(laid, bold)) { found.push(laid.sorted()) }
+  laid: List<Int> = [],
+  found: List<List<Shape>> = [],
+}
+
+// Returns the tilings that fit the clues, each in sorted order. It stops when it has found `most`.
+pub fn solutions(size: Int, clues: [Shape], most: Int) -> List<List<Shape>> {
+  all = triangles(size)
+  var search = Search { triangles: all.size, spots: spots(all, clues), most }
+  search.lay(positions(all.size), positions(search.spots.size))
+  search.found.filter(tiling => clues.all(bold => separates(tiling, bold)))
+}
+
+// Tries each way to cover one bare triangle. Like a person with a pencil, it takes the one that has
+// the fewest ways left.
+fn Search.lay(edit self, bare: [Int], open: [Int]) {
+  var ways = List.filled(@triangles, 0)
+  for spot in open {
+    for half in @spots[spot].halves { ways[half] += 1 }
+  }
+
+  tightest = bare.min_by(triangle => ways[triangle]) else {
+    @found.push(@laid.map(spot => @spots[spot].shape).sorted())
     return
   }
 
-  for second in bare[1..] {
-    if first.count(dot => second.has(dot)) != 2 { continue }
-    if found.size == most { return }
-    if clues.has(first.filter(dot => second.has(dot))) { continue }
+  for spot in open.filter(spot => @spots[spot].halves.has(tightest)) {
+    if @found.size == @most { return }
 
-    diamond = (first + second.filter(dot => not first.has(dot))).sorted()
-    clashes = clues.any(
-      bold => includes(diamond, bold)
-        and laid.any(other => includes(other, bold) and direction(other) == direction(diamond))
-    )
-    if clashes { continue }
-
-    laid.push(diamond)
-    lay(bare[1..].filter(triangle => triangle != second), clues, most, edit laid, edit found)
-    _ = laid.pop()
+    still_bare = bare.filter(triangle => not @spots[spot].halves.has(triangle))
+    still_open = open.filter(other => not clash(@spots[spot], @spots[other]))
+    @laid.push(spot)
+    @lay(still_bare, still_open)
+    _ = @laid.pop()
   }
 }
 
@@ -95,4 +129,12 @@ test "the model refuses a bold edge on the rim, or one between diamonds of one d
 
   // Of the 20 stacks, this edge of the floor is in view in 14, but it's a fold in only 8.
   expect solutions(2, [[(0, 2), (1, 3)]], 20).size == 8
+}
+
+test "the model finds just those tilings that keep the rule at every bold edge" (seed: u64) {
+  sides = triangles(2).flat_map(triangle => triangle.map(tip => triangle.filter(dot => dot != tip)))
+  var rng = random.new(seed)
+  clues = rng.sample(sides, each(1..=3))
+  fitting = solutions(2, [], 20).filter(tiling => clues.all(bold => separates(tiling, bold)))
+  expect solutions(2, clues, 20).sorted() == fitting.sorted()
 }

@@ -20,7 +20,18 @@ test "a puzzle has one solution and no spare clue" {
 
 test "so does a puzzle of the usual size" {
   set_time_limit(120s)
-  expect_sound(Puzzle.from_seed(Hexagon { size: 4 }, u64(each(0..2))))
+  expect_sound(Puzzle.from_seed(Hexagon { size: 4 }, u64(each(0..100))))
+}
+
+test "so does a larger puzzle" {
+  set_time_limit(120s)
+  (size, seeds) = each((5, 50), (6, 30), (7, 5), (8, 2))
+  expect_sound(Puzzle.from_seed(Hexagon { size }, u64(each(0..seeds))))
+}
+
+test "so does a puzzle from any seed" (seed: u64) {
+  set_time_limit(120s)
+  expect_sound(Puzzle.from_seed(Hexagon { size: 4 }, seed))
 }
 
 test "so does a puzzle for any stack, from an empty room to a full one" {
