@@ -1,34 +1,13 @@
 // These tests read the shapes back from the SVG, and judge them as a solver with the paper would.
-import ./flat_model { Dot, Shape, direction, expect_sound_puzzle, triangles }
+import ./flat_model { Shape, direction, expect_sound_puzzle, includes, separates, triangles }
+import ./svg_reader { Area, Mark, marks }
 
-type Stroke { shapes: List<Shape>, fill: Text }
-
-fn between(text: Str, opening: Str, closing: Str) -> Str {
-  (_, some(rest)) = text.cut_text(opening) else return ""
-  rest.cut_text(closing).0
+// Returns the paths of one class in the hexagon.
+fn paths(svg: Str, class: Str) -> List<Mark> {
+  marks(svg).filter(mark => mark.is_in_hexagon() and mark.get("class") == class)
 }
 
-fn read_dot(place: Str) -> Dot {
-  [x, y] = place.split(',').map(number => number.to_int() else panic("not a number"))
-    else panic("not a place")
-  expect x % 52 == 0 and y % 30 == 0
-  (x / 52, y / 30)
-}
-
-// Returns the paths of one class in the hexagon, with each shape's corners in the order drawn.
-fn strokes(svg: Str, class: Str) -> List<Stroke> {
-  paths = between(svg, `<svg id="hexagon"`, "</svg>").split('<').list()
-  paths.filter(path => path.starts_with("path class=\"{class}\"")).map(path => Stroke {
-    shapes: between(path, ` d="M`, `"`)
-      .split('M')
-      .map(shape => { shape.trim_suffix("Z").words().map(read_dot) }),
-    fill: between(path, ` fill="`, `"`),
-  })
-}
-
-fn shapes(svg: Str, class: Str) -> List<Shape> {
-  strokes(svg, class).flat_map(stroke => stroke.shapes.map(shape => shape.sorted()))
-}
+fn shapes(svg: Str, class: Str) -> List<Shape> { paths(svg, class).flat_map(path => path.shapes()) }
 
 fn sheets(size: Int, seed: u64) -> (Text, Text) {
   puzzle = Puzzle.from_seed(Hexagon { size }, seed)
@@ -36,7 +15,7 @@ fn sheets(size: Int, seed: u64) -> (Text, Text) {
 }
 
 test "the printed key is the one solution of the printed puzzle" {
-  size = each(1..=3)
+  size = each(1..=6)
   (puzzle, key) = sheets(size, u64(each(0..4)))
   expect shapes(key, "bold") == shapes(puzzle, "bold")
   expect_sound_puzzle(size, shapes(puzzle, "bold"), shapes(key, "diamonds"))
@@ -51,15 +30,16 @@ test "the puzzle draws each line between two triangles once, and a rim around th
   }
 
   expect shapes(puzzle, "grid").sorted() == sides.filter((_, uses) => uses == 2).keys().sorted()
-  expect strokes(puzzle, "rim")[0].shapes == [[(0, -6), (3, -3), (3, 3), (0, 6), (-3, 3), (-3, -3)]]
+  expect paths(puzzle, "rim")[0].outlines()
+    == [[(0, -6), (3, -3), (3, 3), (0, 6), (-3, 3), (-3, -3)]]
 }
 
 test "the key has one shade for each direction, and the pale one faces up" {
   (_, key) = sheets(4, u64(each(0..3)))
   var shades = Set<(Shape, Text)>()
-  for stroke in strokes(key, "diamonds") {
-    for corners in stroke.shapes {
-      shades.add((direction(corners.sorted()), stroke.fill))
+  for path in paths(key, "diamonds") {
+    for corners in path.outlines() {
+      shades.add((direction(corners.sorted()), copy path.get("fill")))
 
       // The corners go around the diamond, and not across it.
       expect corners[0].0 + corners[2].0 == corners[1].0 + corners[3].0
@@ -74,4 +54,65 @@ test "the key has one shade for each direction, and the pale one faces up" {
 test "both sheets say how to make them again" {
   (puzzle, key) = sheets(2, 77)
   expect puzzle.contains(">Size 2, seed 77<") and key.contains(">Size 2, seed 77<")
+}
+
+fn lines_of_text(svg: Str) -> List<Text> {
+  texts = marks(svg).filter(mark => mark.element == "text")
+  texts.sorted_by(text => (text.area().bottom, text.area().left)).map(text => text.words)
+}
+
+test "the puzzle states the rules that the solver went by, and the key explains its shades" {
+  (puzzle, key) = sheets(4, 7)
+  expect lines_of_text(puzzle) == [
+    "Diamonds That Become Cubes",
+    "Tile the hexagon with diamonds, each made of two small triangles.",
+    "Every bold edge must separate two diamonds of different directions.",
+    "There is only one way. Try it flat, or imagine cubes stacked in a corner.",
+    "Yes: two directions",
+    "No: one direction",
+    "No: the edge is covered",
+    "Size 4, seed 7",
+  ]
+
+  expect lines_of_text(key) == [
+    "Diamonds That Become Cubes: Key",
+    "Shade each direction differently, and a stack of cubes appears.",
+    "The pale diamonds face up. Every bold edge is a fold between two faces.",
+    "Size 4, seed 7",
+  ]
+}
+
+// Returns what an example's caption should say, going by the flat rules.
+fn verdict(diamonds: [Shape], bold: Shape) -> Text {
+  // Each diamond is two triangles, none overlap, and they fill both sides of the bold edge.
+  halves = diamonds.flat_map(diamond => triangles(3).filter(half => includes(diamond, half)))
+  expect Set.of(halves).size == 2 * diamonds.size and halves.size == 2 * diamonds.size
+  expect halves.count(half => includes(half, bold)) == 2
+
+  if separates(diamonds, bold) { return "Yes: two directions" }
+  if diamonds.size == 1 { "No: the edge is covered" } else { "No: one direction" }
+}
+
+test "each small example shows what the caption under it says" {
+  page = marks(sheets(4, 7).0)
+  drawn = page.filter(mark => mark.element == "path" and not mark.is_in_hexagon())
+  captions = page.filter(mark => mark.words.starts_with("Yes") or mark.words.starts_with("No"))
+  expect captions.size == 3
+
+  var captioned = 0
+  for caption in captions {
+    Area { left, top, right, .. } = caption.area()
+    above = drawn.filter(path => left < path.area().center_x() < right and path.area().bottom < top)
+    captioned += above.size
+
+    // They're all drawn on one grid, with the bold edge on top.
+    [.., bold] = above else panic("a caption has no picture")
+    place = (bold.setting.x, bold.setting.y, bold.setting.scale)
+    expect above.all(path => (path.setting.x, path.setting.y, path.setting.scale) == place)
+    expect bold.get("class") == "bold" and bold.shapes().size == 1
+    diamonds = above[..above.size - 1].flat_map(path => path.shapes())
+    expect caption.words == verdict(diamonds, bold.shapes()[0])
+  }
+
+  expect captioned == drawn.size
 }
