@@ -4,6 +4,8 @@ import ./grid { Edge, Hexagon, Point }
 import ./picture { column_width, edge_length, ink }
 import ./puzzle { Puzzle }
 
+part proofs/sheet
+
 // This isn't given the key, so it can't give it away.
 pub fn puzzle_sheet(hexagon: Hexagon, clues: Set<Edge>, seed: u64) -> Text {
   edges = hexagon.inner_edges()
@@ -14,6 +16,21 @@ pub fn puzzle_sheet(hexagon: Hexagon, clues: Set<Edge>, seed: u64) -> Text {
     <text x="360" y="132">There is only one way. Try it flat, or imagine cubes stacked in a corner.</text>
     {examples()}
     """)
+}
+
+// The file doesn't show in what order the bold edges were chosen. Equal Sets can differ in that.
+pub proof fn order_of_clues_is_hidden(
+  hexagon: Hexagon,
+  one: Set<Edge>,
+  other: Set<Edge>,
+  seed: u64,
+) {
+  require one == other
+  claim if puzzle_sheet(hexagon, one, seed) returns first {
+    if puzzle_sheet(hexagon, other, seed) returns second { first == second }
+  }
+
+  same_edges_are_picked(hexagon.inner_edges(), one, other)
 }
 
 pub fn key_sheet(puzzle: Puzzle, seed: u64) -> Text {

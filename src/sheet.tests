@@ -116,3 +116,25 @@ test "each small example shows what the caption under it says" {
 
   expect captioned == drawn.size
 }
+
+test "a puzzle's file is the blank sheet, but for its bold edges and its seed" (seed: u64) {
+  hexagon = Hexagon { size: each(1, 4) }
+  svg = puzzle_sheet(hexagon, Puzzle.from_seed(hexagon, seed).clues, seed)
+  [grid, rim, bold] = marks(svg).filter(mark => mark.is_in_hexagon()) else panic("not three paths")
+  expect [grid.get("class"), rim.get("class"), bold.get("class")] == ["grid", "rim", "bold"]
+
+  // The examples can have a path with the same corners, so this erases only the last.
+  (before, some(drawing)) = svg.cut_text(`<svg id="hexagon"`) else panic("no hexagon")
+  erased = before.replace("seed {seed}<", "seed 0<")
+    + `<svg id="hexagon"`
+    + drawing.replace("d=\"{bold.get("d")}\"", `d=""`)
+  expect erased == puzzle_sheet(hexagon, Set(), 0)
+}
+
+test "bold edges are written as the grid writes them, and in its order" (seed: u64) {
+  (puzzle, key) = sheets(4, seed)
+  bold = shapes(puzzle, "bold")
+  as_in_grid = paths(puzzle, "grid")[0].outlines().filter(line => bold.has(line.sorted()))
+  expect paths(puzzle, "bold")[0].outlines() == as_in_grid
+  expect paths(key, "bold")[0].outlines() == as_in_grid
+}
