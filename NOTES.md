@@ -26,5 +26,6 @@
 - A new puzzle's seed is below a million, so that it's easy to copy. `--seed` takes any unsigned
   64-bit number.
 - `--out` and `--key` replace files that exist. The puzzle is written first, and stays if the key
-  can't be saved. If both name one file, it keeps the puzzle, and the command exits with 2.
+  can't be saved. If both name one file, it keeps the puzzle, and the command exits with 2. So
+  it does if the puzzle is printed, and `--key` names where it went, as in `--key a.svg > a.svg`.
 - Puzzles aren't graded. The size is the only control over difficulty.

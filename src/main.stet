@@ -30,7 +30,8 @@ fn run(options: Options) {
   key = options.key else return
 
   // Two names can only be compared once the file exists, so this comes after the first save.
-  if options.out is some(out) and io.is_same_file(out.path(), key.path()) {
+  // A printed puzzle may be in a file too, as with `--key a.svg > a.svg`.
+  if io.is_same_file(options.out?.path() else "/dev/stdout", key.path()) {
     fail KeyWouldReplacePuzzle {}
   }
 
@@ -41,8 +42,10 @@ fn main() -> u8 {
   options = cli.read<Options>("cubes") catch e { return cli.report(e) }
   run(options) catch e {
     return match e {
-      KeyWouldReplacePuzzle(_) =>
-        io.report(2, "cubes: --key is the same file as --out, so the key wasn't saved")
+      KeyWouldReplacePuzzle(_) => {
+        output: LogLine = if options.out is none { "standard output" } else { "--out" }
+        io.report(2, "cubes: --key is the same file as {output}, so the key wasn't saved")
+      }
       io.Error(reason) => io.report(1, "cubes: {reason}")
     }
   }

@@ -9,6 +9,19 @@ set -eu
 cmp puzzle.svg printed.svg
 grep -q 'class="diamonds"' key.svg
 
+# The key never replaces a puzzle that the shell sent to the same file, or follows it down a pipe.
+code=0
+"$PROGRAM" --size 5 --seed 7 --key both.svg > both.svg 2> err || code=$?
+test "$code" = 2
+cmp puzzle.svg both.svg
+grep -q 'the same file as standard output' err
+"$PROGRAM" --size 5 --seed 7 --key /dev/stdout 2> err | cmp puzzle.svg -
+
+# The key can still be saved beside a printed puzzle, or be printed by itself.
+"$PROGRAM" --size 5 --seed 7 --key again.svg > printed.svg
+cmp key.svg again.svg
+"$PROGRAM" --size 5 --seed 7 --out /dev/null --key /dev/stdout | cmp key.svg -
+
 code=0
 "$PROGRAM" --size 0 2> err || code=$?
 test "$code" = 2
