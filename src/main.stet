@@ -22,6 +22,25 @@ Options is cli.Cli { size as "-n --size", out as "-o --out", key as "-k --key" }
 type KeyWouldReplacePuzzle {}
 
 fn run(options: Options) {
+  // Both sheets show the one puzzle that was made, with the size and seed that made it.
+  claim Puzzle.from_seed.calls.size <= 1
+  claim before Puzzle.from_seed(made_for, from) {
+    made_for.size == options.size and if options.seed is some(asked) { from == asked }
+  }
+
+  claim before sheet.puzzle_sheet(shown, clues, foot) {
+    any Puzzle.from_seed(made_for, from) returned made {
+      shown == made_for and foot == from and identical(clues, made.clues)
+    }
+  }
+
+  claim before sheet.key_sheet(shown, foot) {
+    any Puzzle.from_seed(_, from) returned made { foot == from and identical(shown, made) }
+  }
+
+  // The key is only drawn if it's asked for.
+  claim if options.key is none { sheet.key_sheet never called }
+
   hexagon = Hexagon { size: options.size }
   seed = options.seed else u64(Random.below(fresh_seeds))
   puzzle = Puzzle.from_seed(hexagon, seed)
