@@ -25,6 +25,12 @@ pub data Triangle { top: Point, side: Side }
 // A regular hexagon around the point (0, 0), with `size` edges along each of its sides.
 pub data Hexagon { size: SideLength }
 
+// True if this many steps from here can't overflow, as is so anywhere near a hexagon.
+pub fn Point.has_room(self, steps: u8) -> Bool {
+  (low, high) = (Int.min_value() + steps, Int.max_value() - steps)
+  low <= @x <= high and low <= @y <= high
+}
+
 pub fn Point.forward(self, axis: Axis) -> Point {
   match axis {
     :x => Point { x: @x + 1, y: @y }
@@ -53,13 +59,21 @@ pub fn Axis.next(self, side: Side) -> Axis {
   }
 }
 
-pub fn Edge.end(self) -> Point { @start.forward(@axis) }
+pub fn Edge.end(self) -> Point {
+  require @start.has_room(1)
+  claim never panics
+
+  @start.forward(@axis)
+}
 
 // Returns the corner that faces this edge, in the triangle beside it.
 pub fn Edge.apex(self, side: Side) -> Point { @end().forward(@axis.next(side)) }
 
 // Every edge lies between a left triangle and a right one.
 pub fn Edge.triangle(self, side: Side) -> Triangle {
+  require @start.has_room(2)
+  claim never panics
+
   top = match (@axis, side) {
     (:z, _) => @end()
     (:x, :left) | (:y, :right) => @start
@@ -71,6 +85,9 @@ pub fn Edge.triangle(self, side: Side) -> Triangle {
 
 // Every triangle has one edge along each axis.
 pub fn Triangle.edge(self, axis: Axis) -> Edge {
+  require @top.has_room(1)
+  claim never panics
+
   start = match (axis, @side) {
     (:z, _) => @top.back(:z)
     (:x, :left) | (:y, :right) => @top

@@ -25,6 +25,7 @@ spec fn needs(clues: Set<Edge>, key: Tiling, clue: Edge) -> Bool {
 
 pub fn Puzzle.from_seed(hexagon: Hexagon, seed: u64) -> Puzzle {
   claim result.key.hexagon == hexagon
+  claim never panics
 
   var rng = random.new(seed)
   key = stack.random_stack(hexagon, edit rng)
@@ -35,6 +36,7 @@ pub fn Puzzle.from_seed(hexagon: Hexagon, seed: u64) -> Puzzle {
 // dropping more clues can't make a needed one spare.
 fn Puzzle.for_key(take key: Tiling, edit rng: Rng) -> Puzzle {
   claim identical(result.key, key)
+  claim terminates
 
   var folds = key.hexagon.inner_edges().filter(edge => key.is_fold(edge))
   rng.shuffle(edit folds)

@@ -5,7 +5,7 @@
 // another: the second has to rise at least as far as the first. A clue ties two pairs of points
 // together. If the other rules already tie them, through chains of pulls, then the clue adds
 // nothing.
-import ./grid { Axis, Edge, Point, Side, Triangle }
+import ./grid { Axis, Edge, Hexagon, Point, Side, Triangle }
 import ./proofs/rise { change, fold_has_level_apexes, fold_ties_points, rise, rise_along, to_apex }
 import ./rules { as_spec, diamonds_on, is_implied, is_solution, is_tiling, separates }
 import ./tiling { Tiling }
@@ -27,6 +27,7 @@ pub spec fn fits(key: Tiling, clues: Set<Edge>) -> Bool {
 pub fn is_needed(key: Tiling, others: Set<Edge>, clue: Edge) -> Bool {
   proved require fits(key, others), separates(key.hexagon, as_spec(key.diamonds), clue)
   claim result == not is_implied(key.hexagon, as_spec(others), clue)
+  claim never panics
 
   // The clue's end always pulls its start, as it does on any edge that isn't covered.
   is_tied = pulls(key, others, clue.start, clue.end())
@@ -45,11 +46,14 @@ pub fn is_needed(key: Tiling, others: Set<Edge>, clue: Edge) -> Bool {
 fn pulls(key: Tiling, clues: Set<Edge>, from: Point, to: Point) -> Bool {
   proved require fits(key, clues), key.hexagon.has_point(from)
   claim if result { follows(key, clues, from, to) } else { can_rise_without(key, clues, from, to) }
+  claim never panics
 
   var reached = Set.of([from]), done = 0
   while done < reached.size {
     invariant is_search(key, clues, from, to, reached, done)
+    decreases most_points(key.hexagon) - done
 
+    proof search_stays_small(key, clues, from, to, reached, done)
     point = reached.key_at(done)
     if point == to { return true }
 
@@ -66,6 +70,7 @@ fn pulls(key: Tiling, clues: Set<Edge>, from: Point, to: Point) -> Bool {
 fn all_pulled(key: Tiling, clues: Set<Edge>, point: Point) -> List<Point> {
   proved require key.hexagon.has_point(point)
   claim every next: Point { result.has(next) == is_pulled(key, clues, point, next) }
+  claim never panics
 
   prove every link: Link { links.has(link) }
   links.filter_map(link => pulled(key, clues, point, link))

@@ -105,3 +105,32 @@ proof fn finished_search_is_closed(
     }
   }
 }
+
+// The hexagon lies in a square of this many points.
+spec fn most_points(hexagon: Hexagon) -> Int { (2 * hexagon.size + 1) * (2 * hexagon.size + 1) }
+
+// Numbers the points of that square, row by row.
+spec fn number_of(hexagon: Hexagon, point: Point) -> Int {
+  (point.x + hexagon.size) * (2 * hexagon.size + 1) + point.y + hexagon.size
+}
+
+proof fn search_stays_small(
+  key: Tiling,
+  clues: Set<Edge>,
+  from: Point,
+  to: Point,
+  reached: Set<Point>,
+  done: Int,
+) {
+  require is_search(key, clues, from, to, reached, done)
+  claim reached.size <= most_points(key.hexagon)
+
+  prove every point in reached.keys() { key.hexagon.has_point(point) }
+
+  pigeonhole_in_range(
+    reached.keys(),
+    point => number_of(key.hexagon, point),
+    0,
+    most_points(key.hexagon),
+  )
+}
