@@ -1,7 +1,9 @@
 // Makes a puzzle: a stack of cubes, and just enough of its folds to tell it from every other.
 import random { Rng }
 import ./grid { Edge, Hexagon }
+import ./paper
 import ./proofs/folds { folds_decide_the_tiling }
+import ./proofs/geometry { same_solutions }
 import ./rules { as_spec, is_essential, is_implied, is_solution, is_only_solution, separates }
 import ./solver
 import ./stack
@@ -21,6 +23,31 @@ spec fn decides(clues: Set<Edge>, key: Tiling) -> Bool {
 
 spec fn needs(clues: Set<Edge>, key: Tiling, clue: Edge) -> Bool {
   is_essential(key.hexagon, as_spec(clues), as_spec(key.diamonds), clue)
+}
+
+// The claims above use the grid's code to say what a triangle is. These say the same without it.
+pub proof fn keeps_the_rules_on_paper(puzzle: Puzzle) {
+  spec size = puzzle.key.hexagon.size
+  spec clues = as_spec(puzzle.clues)
+  spec key = as_spec(puzzle.key.diamonds)
+
+  // The key fits the clues, and no other tiling does.
+  claim every tiling: SpecSet<Edge> { paper.is_solution(size, clues, tiling) == (tiling == key) }
+
+  // Removing any clue would allow a second tiling.
+  claim every clue in puzzle.clues {
+    any other: SpecSet<Edge> {
+      other != key and paper.is_solution(size, clues.without(clue), other)
+    }
+  }
+
+  prove every kept: SpecSet<Edge> {
+    every tiling: SpecSet<Edge> {
+      is_solution(puzzle.key.hexagon, kept, tiling) == paper.is_solution(size, kept, tiling)
+    }
+  } by {
+    same_solutions(puzzle.key.hexagon, kept, tiling)
+  }
 }
 
 pub fn Puzzle.from_seed(hexagon: Hexagon, seed: u64) -> Puzzle {
