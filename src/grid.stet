@@ -48,7 +48,12 @@ pub fn Point.back(self, axis: Axis) -> Point {
 }
 
 // Returns the edge that ends at this point.
-pub fn Point.edge_in(self, axis: Axis) -> Edge { Edge { start: @back(axis), axis } }
+pub fn Point.edge_in(self, axis: Axis) -> Edge {
+  require @has_room(1)
+  claim never panics
+
+  Edge { start: @back(axis), axis }
+}
 
 // Returns the axis that follows this one, going forward around a triangle on the given side.
 pub fn Axis.next(self, side: Side) -> Axis {

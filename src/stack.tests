@@ -14,9 +14,9 @@ test "a stack has as many cubes as were asked for, up to a full room" {
 }
 
 test "a random stack fills from a third to two thirds of the room" {
-  (size, fewest, most) = each((1, 1, 1), (2, 3, 6), (3, 9, 18))
+  (size, fewest, most) = each((1, 1, 1), (2, 3, 6), (3, 9, 18), (4, 22, 43))
   var rng = random.new(1), counts = Set<Int>()
-  for _ in 0..100 {
+  for _ in 0..300 {
     counts.add(cubes_in(random_stack(Hexagon { size }, edit rng)))
   }
 

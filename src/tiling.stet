@@ -54,6 +54,16 @@ pub fn Tiling.is_fold(self, edge: Edge) -> Bool {
 // false if there's no nook at the point.
 pub fn Tiling.add_cube(edit self, point: Point) -> Bool {
   claim @hexagon == old @hexagon
+  claim result
+    == (@hexagon.has_point(point) and every axis: Axis { (old @diamonds).has(point.edge_in(axis)) })
+  claim every edge: Edge {
+    @diamonds.has(edge)
+      == if result {
+        is_after_cube(@hexagon, as_spec(old @diamonds), point, edge)
+      } else {
+        (old @diamonds).has(edge)
+      }
+  }
 
   if not @hexagon.has_point(point) { return false }
   if not Axis.all.all(axis => @covers(point.edge_in(axis))) { return false }
@@ -75,4 +85,12 @@ pub fn Tiling.add_cube(edit self, point: Point) -> Bool {
 
   proof cube_keeps_tiling(@hexagon, before, as_spec(@diamonds), point)
   true
+}
+
+// The three diamonds that covered edges into the point now cover those out of it, and no other
+// moves.
+spec fn is_after_cube(hexagon: Hexagon, before: SpecSet<Edge>, point: Point, edge: Edge) -> Bool {
+  require hexagon.has_point(point)
+
+  edge.start == point or (before.has(edge) and edge != point.edge_in(edge.axis))
 }

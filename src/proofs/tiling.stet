@@ -9,12 +9,6 @@ proof fn empty_room_is_tiled(hexagon: Hexagon, diamonds: SpecSet<Edge>) {
   claim is_tiling(hexagon, diamonds)
 }
 
-spec fn is_after_cube(hexagon: Hexagon, before: SpecSet<Edge>, point: Point, edge: Edge) -> Bool {
-  require hexagon.has_point(point)
-
-  edge.start == point or (before.has(edge) and edge != point.edge_in(edge.axis))
-}
-
 proof fn cube_keeps_tiling(
   hexagon: Hexagon,
   before: SpecSet<Edge>,
