@@ -1,5 +1,5 @@
 // These tests run the real main on a simulated machine.
-import server/scenarios { CommandResult, read_file, run_command }
+import server/scenarios { CommandResult, read_file, run_command, write_file }
 
 fn with_tool(scene: fn()) { scenarios.run(main, autostart: false, scene) }
 
@@ -66,5 +66,24 @@ test "a file that can't be saved is reported" with scenarios {
       exit_code: 1,
       stderr: "cubes: \"nowhere/a.svg\": no such file or folder\n",
     }
+  })
+}
+
+test "the puzzle stays if its key can't be saved, and no key is saved without it" with scenarios {
+  with_tool(() => {
+    expect run_command("-n 2 --seed 1 --out a.svg --key nowhere/key.svg").exit_code == 1
+    expect read_file("a.svg") == expected_sheets(2, 1).0
+    expect run_command("-n 2 --seed 1 --out nowhere/a.svg --key key.svg").exit_code == 1
+    expect read_file("key.svg") is none
+  })
+}
+
+test "a sheet replaces all of a longer file, so nothing of an old key is left in it"
+    with scenarios {
+  (puzzle, key) = expected_sheets(1, 1)
+  with_tool(() => {
+    for name in ["a.svg", "b.svg"] { write_file(name, expected_sheets(4, 1).1) }
+    expect run_command("-n 1 --seed 1 --out a.svg --key b.svg") == CommandResult {}
+    expect read_file("a.svg") == puzzle and read_file("b.svg") == key
   })
 }
