@@ -60,8 +60,6 @@ proof fn has_diamond(hexagon: Hexagon, key: SpecSet<Edge>, other: SpecSet<Edge>,
     one_diamond_beside(hexagon, other, diamond, :left)
     crossed = diamond.triangle(:left).edge(direction_on(other, diamond.triangle(:left)))
     prove other.has(crossed), hexagon.is_inner(crossed), crossed.axis != diamond.axis
-    prove crossed.triangle(:left) == diamond.triangle(:left)
-    one_diamond_beside(hexagon, key, crossed, :left)
     one_diamond_beside(hexagon, key, crossed, :right)
 
     // The other tiling covers this edge, so it's no fold, and the key's next diamond is parallel.
@@ -71,7 +69,7 @@ proof fn has_diamond(hexagon: Hexagon, key: SpecSet<Edge>, other: SpecSet<Edge>,
     prove hexagon.is_inner(next)
 
     // The line never turns back, so it has to reach the rim.
-    prove progress(next) == progress(diamond) + 1 by { cases diamond.axis, crossed.axis }
+    prove progress(next) == progress(diamond) + 1
     has_diamond(hexagon, key, other, next)
   }
 }

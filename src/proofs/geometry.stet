@@ -43,11 +43,6 @@ proof fn same_inner_edges(hexagon: Hexagon, line: Edge) {
   } by {
     tips_are_apexes(hexagon, line, tip)
   }
-
-  if hexagon.is_inner(line) {
-    tips_are_apexes(hexagon, line, dot_of(line.apex(:left)))
-    tips_are_apexes(hexagon, line, dot_of(line.apex(:right)))
-  }
 }
 
 // The three dots are the triangle's corners, as the diamonds that could have it show.
@@ -67,10 +62,6 @@ proof fn same_count(
 ) {
   require is_drawn_at(hexagon, triangle, a, b, c)
   claim (diamonds_on(diamonds, triangle) == 1) == belongs_to_just_one(diamonds, a, b, c)
-
-  prove belongs_to(triangle.edge(:x), a, b, c),
-    belongs_to(triangle.edge(:y), a, b, c),
-    belongs_to(triangle.edge(:z), a, b, c)
 }
 
 proof fn triangle_beside(hexagon: Hexagon, line: Edge, side: Side) {
@@ -82,13 +73,6 @@ proof fn triangle_beside(hexagon: Hexagon, line: Edge, side: Side) {
     second_dot(line),
     dot_of(line.apex(side)),
   )
-
-  prove every diamond: Edge {
-    belongs_to(diamond, first_dot(line), second_dot(line), dot_of(line.apex(side)))
-      == (diamond == line.triangle(side).edge(diamond.axis))
-  } by {
-    cases line.axis, side, diamond.axis
-  }
 }
 
 proof fn tiling_on_grid(hexagon: Hexagon, diamonds: SpecSet<Edge>) {
@@ -105,11 +89,11 @@ proof fn tiling_on_grid(hexagon: Hexagon, diamonds: SpecSet<Edge>) {
     if hexagon.has_triangle(triangle) { diamonds_on(diamonds, triangle) == 1 }
   } by {
     upright = triangle.edge(:z)
-    tip = dot_of(upright.apex(triangle.side))
     prove upright.triangle(triangle.side) == triangle
     triangle_beside(hexagon, upright, triangle.side)
-    tips_are_apexes(hexagon, upright, tip)
-    prove is_triangle(hexagon.size, first_dot(upright), second_dot(upright), tip)
+
+    // On paper, the triangle is its upright side and a tip, and the same diamonds have it there.
+    tip = dot_of(upright.apex(triangle.side))
     same_count(hexagon, diamonds, triangle, first_dot(upright), second_dot(upright), tip)
   }
 }
@@ -165,11 +149,6 @@ proof fn triangle_has_one_diamond(
   prove first_dot(upright) == low, second_dot(upright) == high
   side: Side = if tip.column < low.column { :left } else { :right }
   tips_are_apexes(hexagon, upright, tip)
-  prove tip == dot_of(upright.apex(side))
-  triangle_beside(hexagon, upright, side)
-  prove every diamond: Edge {
-    belongs_to(diamond, a, b, c) == belongs_to(diamond, low, high, tip)
-  }
 
   same_count(hexagon, diamonds, upright.triangle(side), a, b, c)
 }
@@ -183,13 +162,7 @@ proof fn same_neighbors(hexagon: Hexagon, diamond: Edge, line: Edge) {
   (left, right) = (dot_of(line.apex(:left)), dot_of(line.apex(:right)))
   prove every tip: Dot {
     is_tip(hexagon.size, line, tip) == (tip == left or tip == right)
-  } by {
-    tips_are_apexes(hexagon, line, tip)
   }
-
-  prove is_tip(hexagon.size, line, left), is_tip(hexagon.size, line, right)
-  triangle_beside(hexagon, line, :left)
-  triangle_beside(hexagon, line, :right)
 }
 
 proof fn same_folds(hexagon: Hexagon, diamonds: SpecSet<Edge>, bold: Edge) {
@@ -209,8 +182,6 @@ proof fn same_folds(hexagon: Hexagon, diamonds: SpecSet<Edge>, bold: Edge) {
       same_neighbors(hexagon, diamond, bold)
     }
 
-    prove diamonds.has(left), is_beside(hexagon.size, left, bold)
-    prove diamonds.has(right), is_beside(hexagon.size, right, bold)
     prove have_same_direction(left, right) == (left.axis == right.axis)
   }
 }

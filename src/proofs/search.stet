@@ -98,12 +98,6 @@ proof fn finished_search_is_closed(
 
   points = SpecSet.of(reached.keys())
   prove every point: Point { points.has(point) == reached.has(point) }
-
-  prove every point: Point {
-    every link: Link {
-      if points.has(point) { holds_pull(key, clues, points, point, link) }
-    }
-  }
 }
 
 // The hexagon lies in a square of this many points.
@@ -124,8 +118,6 @@ proof fn search_stays_small(
 ) {
   require is_search(key, clues, from, to, reached, done)
   claim reached.size <= most_points(key.hexagon)
-
-  prove every point in reached.keys() { key.hexagon.has_point(point) }
 
   pigeonhole_in_range(
     reached.keys(),
