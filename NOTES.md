@@ -14,8 +14,11 @@
 3. Only one tiling fits the clues.
 4. Removing any one bold edge would allow a second tiling.
 5. The key looks like cubes stacked in a corner, with one shade for each direction.
-6. The puzzle and its key show the same bold edges, and the puzzle gives nothing else away.
+6. The puzzle and its key show the same bold edges, and the puzzle gives nothing else away. The seed
+   at its foot is the exception, as anyone who has the program can make the key from it.
 7. The same size and seed always make the same puzzle, so a lost key can be made again.
+8. The rules and examples on the sheet teach the rule that the puzzle was made by.
+9. A reader can see the whole hexagon, and can tell every bold edge from the other lines.
 
 ## Other rules that a user would notice
 - The stack fills between a third and two thirds of the room, rounded up, so it's never empty. At
@@ -26,6 +29,6 @@
 - A new puzzle's seed is below a million, so that it's easy to copy. `--seed` takes any unsigned
   64-bit number.
 - `--out` and `--key` replace files that exist. The puzzle is written first, and stays if the key
-  can't be saved. If both name one file, it keeps the puzzle, and the command exits with 2. So
-  it does if the puzzle is printed, and `--key` names where it went, as in `--key a.svg > a.svg`.
+  can't be saved. If both name one file, it keeps the puzzle, and the command exits with 2. The
+  same goes for a `--key` that names where the puzzle was printed, as in `--key a.svg > a.svg`.
 - Puzzles aren't graded. The size is the only control over difficulty.

@@ -23,14 +23,35 @@ For every size and seed, a puzzle that the program makes has the size that was a
 - No other tiling fits the bold edges.
 - Removing any one bold edge would allow a second tiling.
 
-src/rules.stet states these flat, with no mention of cubes. src/solver.stet explains how thinking
-in cubes decides them without trying tilings, and src/proofs/ shows why that works.
+src/paper.stet states these by dots and distances, and calls none of the program's code.
+src/rules.stet states them on the program's grid, and the two are proved to agree. src/solver.stet
+explains how thinking in cubes decides them without trying tilings, and src/proofs/ shows why that
+works.
+
+It's also proved that:
+- Making a puzzle never overflows or panics, unless memory runs out. Once the cubes are stacked,
+  choosing the bold edges always finishes.
+- A run makes at most one puzzle, and hands it to each sheet with the size and seed that made it.
+  The key is only drawn if it's asked for.
+- The puzzle's file depends on nothing but the size, the seed at its foot and which edges are bold.
+  So the order in which they were chosen doesn't show.
+
+The proofs stop at the drawing: none says that a sheet shows what it was handed. They rely on the
+claims of Stet's own libraries.
 
 ## What's only tested
-- The grid's geometry, such as which edges make a triangle, which the proofs share with the code.
-  They also assume that its arithmetic doesn't overflow, which is checked at run time. On sample
-  puzzles up to size 4, a separate brute-force solver checks the four rules above without it.
-- The drawing. Tests read small puzzles and keys back from the SVG, solve them again, and check the
-  shading.
-- That the key is a true picture of stacked cubes, which is compared with a model in three dimensions.
-- That a seed always makes the same puzzle, that making one finishes, and the command line.
+- **The drawing.** Tests read puzzles and keys up to size 6 back from the SVG, solve them again with
+  a separate flat solver, and check the shading. That solver also checks about 200 puzzles of sizes
+  4 to 8 before they're drawn. The drawing's arithmetic is checked for overflow at run time.
+- **The rules on the sheet,** word for word, and that each small example shows what its caption says.
+- **That the puzzle gives nothing else away.** Its file is a blank sheet but for the seed and the
+  bold edges, which are written in the grid's order.
+- **That a reader can see it all.** Bold edges are thick, dark and on top, nothing is cropped, and
+  the shades differ in black and white. These tests work from the SVG's numbers and guess the width
+  of text. None runs a real viewer.
+- **That the key is a true picture of stacked cubes,** which is compared with a model in three
+  dimensions up to size 4, and how full the room is.
+- **That a seed makes the puzzle that it always has.** Over 130 are pinned, of sizes 2 to 6 and 30,
+  with seeds up to the largest.
+- **That stacking the cubes finishes.** It looks for each nook at random, so it has no fixed limit.
+- **The command line,** and that each sheet goes to the right file. No test goes above size 30.
