@@ -33,7 +33,7 @@ It's also proved that:
   choosing the bold edges always finishes.
 - A run makes at most one puzzle, and hands it to each sheet with the size and seed that made it.
   The key is only drawn if it's asked for.
-- The puzzle's file depends on nothing but the size, the seed at its foot and which edges are bold.
+- The puzzle's SVG depends on nothing but the size, the seed at its foot and which edges are bold.
   So the order in which they were chosen doesn't show.
 
 The proofs stop at the drawing: none says that a sheet shows what it was handed. They rely on the
@@ -43,7 +43,7 @@ claims of Stet's own libraries.
 - **The drawing.** Tests read puzzles and keys up to size 6 back from the SVG, solve them again with
   a separate flat solver, and check the shading. That solver also checks about 200 puzzles of sizes
   4 to 8 before they're drawn. The drawing's arithmetic is checked for overflow at run time.
-- **The rules on the sheet,** word for word, and that each small example shows what its caption says.
+- **The rules on the sheet,** word for word, and that each small example fits its caption.
 - **That the puzzle gives nothing else away.** Its file is a blank sheet but for the seed and the
   bold edges, which are written in the grid's order.
 - **That a reader can see it all.** Bold edges are thick, dark and on top, nothing is cropped, and
