@@ -17,6 +17,13 @@ cmp puzzle.svg both.svg
 grep -q 'the same file as standard output' err
 "$PROGRAM" --size 5 --seed 7 --key /dev/stdout 2> err | cmp puzzle.svg -
 
+# Nor is the key lost by being printed to the file that the puzzle has just replaced.
+code=0
+"$PROGRAM" --size 5 --seed 7 --out both.svg --key /dev/stdout > both.svg 2> err || code=$?
+test "$code" = 2
+cmp puzzle.svg both.svg
+grep -q 'the same file as --out' err
+
 # The key can still be saved beside a printed puzzle, or be printed by itself.
 "$PROGRAM" --size 5 --seed 7 --key again.svg > printed.svg
 cmp key.svg again.svg
