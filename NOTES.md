@@ -29,6 +29,6 @@
 - A new puzzle's seed is below a million, so that it's easy to copy. `--seed` takes any unsigned
   64-bit number.
 - `--out` and `--key` replace files that exist. The puzzle is written first, and stays if the key
-  can't be saved. If both name one file, it keeps the puzzle, and the command exits with 2. The
-  same goes for a `--key` that names where the puzzle was printed, as in `--key a.svg > a.svg`.
+  can't be saved. If both name one file, it keeps the puzzle, and the command exits with 2. That
+  includes links, hard links and redirected streams, as in `--key a.svg > a.svg`.
 - Puzzles aren't graded. The size is the only control over difficulty.

@@ -19,7 +19,13 @@ data Options {
 
 Options is cli.Cli { size as "-n --size", out as "-o --out", key as "-k --key" }
 
-type KeyWouldReplacePuzzle {}
+// True if both sheets would go to one file that exists now. A printed puzzle may be in a file too,
+// as with `--key a.svg > a.svg`.
+fn Options.has_one_file(self) -> Bool {
+  @key is some(key) and io.is_same_file(@out?.path() else "/dev/stdout", key.path())
+}
+
+type OneFileForBothSheets {}
 
 fn run(options: Options) {
   // Both sheets show the one puzzle that was made, with the size and seed that made it.
@@ -44,15 +50,15 @@ fn run(options: Options) {
   hexagon = Hexagon { size: options.size }
   seed = options.seed else u64(Random.below(fresh_seeds))
   puzzle = Puzzle.from_seed(hexagon, seed)
+
+  // Saving the puzzle can part two names of one file, as in `--out a --key /dev/stdout > a`. It can
+  // also make the file that they both name. So they're compared before it and after it. A bad path
+  // is left for the later calls to report, so that the puzzle is saved even if its key can't be.
+  had_one_file = options.has_one_file() catch _ { false }
   io.save_or_print(options.out?.path(), add => add(sheet.puzzle_sheet(hexagon, puzzle.clues, seed)))
 
   key = options.key else return
-
-  // Two names can only be compared once the file exists, so this comes after the first save.
-  // A printed puzzle may be in a file too, as with `--key a.svg > a.svg`.
-  if io.is_same_file(options.out?.path() else "/dev/stdout", key.path()) {
-    fail KeyWouldReplacePuzzle {}
-  }
+  if had_one_file or options.has_one_file() { fail OneFileForBothSheets {} }
 
   io.save_or_print(key.path(), add => add(sheet.key_sheet(puzzle, seed)))
 }
@@ -61,7 +67,7 @@ fn main() -> u8 {
   options = cli.read<Options>("cubes") catch e { return cli.report(e) }
   run(options) catch e {
     return match e {
-      KeyWouldReplacePuzzle(_) => {
+      OneFileForBothSheets(_) => {
         output: LogLine = if options.out is none { "standard output" } else { "--out" }
         io.report(2, "cubes: --key is the same file as {output}, so the key wasn't saved")
       }

@@ -78,6 +78,16 @@ test "the puzzle stays if its key can't be saved, and no key is saved without it
   })
 }
 
+test "a new puzzle replaces an old one even if its key's path can't be looked at" with scenarios {
+  with_tool(() => {
+    for name in ["a.svg", "file"] { write_file(name, "old") }
+    expect run_command("-n 2 --seed 1 --out a.svg --key file/key.svg")
+      == CommandResult { exit_code: 1, stderr: "cubes: \"file/key.svg\": it isn't a folder\n" }
+
+    expect read_file("a.svg") == expected_sheets(2, 1).0
+  })
+}
+
 test "a sheet replaces all of a longer file, so nothing of an old key is left in it"
     with scenarios {
   (puzzle, key) = expected_sheets(1, 1)
