@@ -12,7 +12,7 @@ const fresh_seeds = 1_000_000
 // cubes.
 data Options {
   size: SideLength = 4,  // edges along each side of the hexagon; 3 to 6 suit a pencil
-  seed: u64?,            // make the puzzle that has this seed at its foot, and not a new one
+  seed: u64?,            // make an old puzzle again; give --size too, as both are at its foot
   out: cli.File?,        // save the puzzle's SVG here, instead of printing it
   key: cli.File?,        // also save the shaded answer's SVG here
 }

@@ -39,6 +39,14 @@ test "a new puzzle's seed makes it again, with its key" with scenarios {
   })
 }
 
+test "the help says that an old puzzle needs its size as well as its seed" with scenarios {
+  with_tool(() => {
+    help = run_command("--help").stdout
+    line = help.lines().first_where(line => line.contains("--seed")) else panic("no --seed")
+    expect line.contains("--size")
+  })
+}
+
 test "the key never replaces the puzzle" with scenarios {
   with_tool(() => {
     expect run_command("-n 2 --seed 1 --out a.svg --key ./a.svg") == CommandResult {
