@@ -9,7 +9,7 @@ pub fn random_stack(hexagon: Hexagon, edit rng: Rng) -> Tiling {
   claim result.hexagon == hexagon
 
   room = hexagon.size.pow(3)
-  stack_of(rng.between(room.ceil_div(3), (2 * room).ceil_div(3)), hexagon, edit rng)
+  stack_of(pick(room.ceil_div(3), (2 * room).ceil_div(3), edit rng), hexagon, edit rng)
 }
 
 // Each cube goes into any of the nooks, with the same chance. A room that isn't full has one.
@@ -20,9 +20,13 @@ fn stack_of(cubes: Int, hexagon: Hexagon, edit rng: Rng) -> Tiling {
   reach = hexagon.size - 1  // No nook is on the rim.
   var stack = Tiling.empty_room(hexagon), placed = 0
   while placed < cubes {
-    point = Point { x: rng.between(-reach, reach), y: rng.between(-reach, reach) }
+    point = Point { x: pick(-reach, reach, edit rng), y: pick(-reach, reach, edit rng) }
     if stack.add_cube(point) { placed += 1 }
   }
 
   stack
 }
+
+// An old seed has to make its old puzzle. Stet promises that `below` and `shuffle` give the same
+// numbers in later releases, and doesn't say so of `between`.
+fn pick(low: Int, high: Int, edit rng: Rng) -> Int { low + rng.below(high - low + 1) }
