@@ -36,8 +36,8 @@ It's also proved that:
 - The puzzle's SVG depends on nothing but the size, the seed at its foot and which edges are bold.
   So the order in which they were chosen doesn't show.
 
-The proofs stop at the drawing: none says that a sheet shows what it was handed. They rely on the
-claims of Stet's own libraries.
+The proofs stop at the drawing: none says that a sheet shows what it was handed, or that it's saved.
+They rely on the claims of Stet's own libraries.
 
 ## What's only tested
 - **The drawing.** Tests read puzzles and keys up to size 6 back from the SVG, solve them again with
@@ -54,4 +54,5 @@ claims of Stet's own libraries.
 - **That a seed makes the puzzle that it always has.** Over 130 are pinned, of sizes 2 to 6 and 30,
   with seeds up to the largest.
 - **That stacking the cubes finishes.** It looks for each nook at random, so it has no fixed limit.
-- **The command line,** and that each sheet goes to the right file. No test goes above size 30.
+- **The command line,** and that each sheet goes to the right file, whether by its name, a link or a
+  redirected stream. No test goes above size 30.
