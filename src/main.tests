@@ -67,6 +67,28 @@ test "a bad number is refused" with scenarios {
   })
 }
 
+// Runs the command over two old sheets, and again with none.
+fn expect_size_refused(size_option: Str) {
+  refusal = CommandResult { exit_code: 2, stderr: "cubes: --size must be 1 to 30 (see --help)\n" }
+  with_tool(() => {
+    expect run_command("{size_option} --seed 7 --key k.svg") == refusal
+    expect read_file("k.svg") is none
+
+    write_file("p.svg", "an old puzzle\n")
+    write_file("k.svg", "an old key\n")
+    expect run_command("{size_option} --seed 7 --out p.svg --key k.svg") == refusal
+    expect read_file("p.svg") == "an old puzzle\n" and read_file("k.svg") == "an old key\n"
+  })
+}
+
+test "a size that can't be read on paper is refused with the range" with scenarios {
+  expect_size_refused(each("--size 0", "--size 31", "--size 85", "-n 300"))
+}
+
+test "the help gives the range of sizes" with scenarios {
+  with_tool(() => { expect run_command("--help").stdout.contains("(1 to 30)") })
+}
+
 test "a file that can't be saved is reported" with scenarios {
   arguments = each("--out nowhere/a.svg", "--out a.svg --key nowhere/a.svg")
   with_tool(() => {
