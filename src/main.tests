@@ -85,6 +85,12 @@ test "a size that can't be read on paper is refused with the range" with scenari
   expect_size_refused(each("--size 0", "--size 31", "--size 85", "-n 300"))
 }
 
+test "so is any whole number outside it, however long" (number: Int, zeros: u8) with scenarios {
+  digits = "{number}" + "0".repeat(zeros)
+  if digits.to_int() is some(size) and 1 <= size <= 30 { return }
+  expect_size_refused("--size {digits}")
+}
+
 test "the help gives the range of sizes" with scenarios {
   with_tool(() => { expect run_command("--help").stdout.contains("(1 to 30)") })
 }
