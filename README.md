@@ -11,8 +11,8 @@ Build it with `stet release -o out/cubes`, and then:
     out/cubes --size 4 --seed 7 --out /dev/null --key key.svg    # just the key to an old sheet
 
 Each SVG is one page, for A4 or Letter paper, with its size and seed at the foot. The size is the
-number of edges along a side of the hexagon. Sizes 3 to 6 suit a pencil, and typically have 7 to 22
-bold edges. Those take no time, size 50 takes a few seconds, and size 85 about a minute.
+number of edges along a side of the hexagon, from 1 to 30. Sizes 3 to 6 suit a pencil, and typically
+have 7 to 22 bold edges. Those take no time, and size 30 takes about a second.
 
 It exits with 2 for a wrong command line, and with 1 if it can't write a sheet.
 
@@ -55,4 +55,4 @@ They rely on the claims of Stet's own libraries.
   with seeds up to the largest.
 - **That stacking the cubes finishes.** It looks for each nook at random, so it has no fixed limit.
 - **The command line,** and that each sheet goes to the right file, whether by its name, a link or a
-  redirected stream. No test goes above size 30.
+  redirected stream. Sizes outside 1 to 30 are drawn at random, and must leave every file alone.

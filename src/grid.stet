@@ -4,8 +4,8 @@
 // x axis points to the lower left, its y axis to the lower right and its z axis straight up, so the
 // place (x, y, z) is seen at the grid point (x - z, y - z).
 
-// A hexagon has about 9 * size * size edges, and a Set holds fewer than 2^32 items.
-pub const max_size = 20_000
+// The hexagon has to be read from one printed page. At this size, an edge is under 3 mm long.
+pub const max_size = 30
 
 pub type SideLength = Int where 1 <= it <= max_size
 

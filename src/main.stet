@@ -1,7 +1,7 @@
 // cubes [--size N] [--seed N] [--out FILE] [--key FILE]
 import cli
 import io
-import ./grid { Hexagon, SideLength }
+import ./grid { Hexagon, SideLength, max_size }
 import ./puzzle { Puzzle }
 import ./sheet
 
@@ -63,8 +63,17 @@ fn run(options: Options) {
   io.save_or_print(key.path(), add => add(sheet.key_sheet(puzzle, seed)))
 }
 
+// std/cli gives the range for a size that's outside it, but not for one that's too long for an Int.
+fn with_size_range(take error: cli.Error) -> cli.Error {
+  if error.reason is :invalid and error.name.unquoted() == "--size" {
+    return cli.invalid("cubes", "--size must be 1 to {max_size}")
+  }
+
+  error
+}
+
 fn main() -> u8 {
-  options = cli.read<Options>("cubes") catch e { return cli.report(e) }
+  options = cli.read<Options>("cubes") catch e { return cli.report(with_size_range(e)) }
   run(options) catch e {
     return match e {
       OneFileForBothSheets(_) => {

@@ -82,7 +82,9 @@ fn expect_size_refused(size_option: Str) {
 }
 
 test "a size that can't be read on paper is refused with the range" with scenarios {
-  expect_size_refused(each("--size 0", "--size 31", "--size 85", "-n 300"))
+  expect_size_refused(
+    each("--size 0", "--size 31", "--size 85", "-n 300", "-n 10000000000000000000")
+  )
 }
 
 test "so is any whole number outside it, however long" (number: Int, zeros: u8) with scenarios {
