@@ -100,8 +100,10 @@ test "nothing is painted over a bold edge, and no fill over the grid or the diam
   }
 }
 
-test "at pencil sizes, every line is thick and dark enough to print" {
-  for path in marks(each_sheet(each(1..=6))).filter(mark => mark.element == "path") {
+test "every line is thick and dark enough to print" {
+  set_time_limit(120s)
+  for path in marks(each_sheet(each(1, 2, 3, 4, 5, 6, 11, 12, 30)))
+      .filter(mark => mark.element == "path") {
     expect path.line_width() >= 0.15 * units_per_mm
     expect lightness(path.get("stroke")) < 0.8
   }
