@@ -16,6 +16,28 @@ table shade(direction: Axis) -> Str {
   :y => "#5f8fb8"
 }
 
+// How thick each kind of line is, in tenths of a unit.
+pub type Pens { outline: Int, grid: Int, rim: Int, bold: Int }
+  // A bold edge stands out from every other line, and doesn't hide the triangles beside it.
+  claim 3 * max(@outline, max(@grid, @rim)) <= @bold <= 10 * edge_length / 5
+
+pub const usual_pens = Pens { outline: 12, grid: 13, rim: 25, bold: 80 }
+
+// Thickens each pen that's thinner than this. Bold edges grow to 3.5 times as much, so above 34
+// they'd be too thick for their length.
+pub fn Pens.at_least(self, thinnest: Int) -> Pens {
+  proved require 0 <= thinnest <= 34
+
+  Pens {
+    outline: max(@outline, thinnest),
+    grid: max(@grid, thinnest),
+    rim: max(@rim, thinnest),
+    bold: max(@bold, thinnest * 7 / 2),
+  }
+}
+
+fn units(tenths: Int) -> F64 { F64(tenths) / 10.0 }
+
 fn place(point: Point) -> Text {
   "{(point.y - point.x) * column_width},{(point.x + point.y) * edge_length / 2}"
 }
@@ -27,27 +49,27 @@ fn lines(edges: [Edge]) -> Text {
 }
 
 // The thin lines that a solver draws over.
-pub fn grid_lines(edges: [Edge]) -> Html {
+pub fn grid_lines(edges: [Edge], pens: Pens) -> Html {
   """
-    <path class="grid" d="{lines(edges)}" stroke="#aab1bd" stroke-width="1.3"/>
+    <path class="grid" d="{lines(edges)}" stroke="#aab1bd" stroke-width="{units(pens.grid)}"/>
     """
 }
 
-pub fn bold_edges(edges: [Edge]) -> Html {
+pub fn bold_edges(edges: [Edge], pens: Pens) -> Html {
   """
-    <path class="bold" d="{lines(edges)}" stroke="{ink}" stroke-width="8" stroke-linecap="round"/>
+    <path class="bold" d="{lines(edges)}" stroke="{ink}" stroke-width="{units(pens.bold)}" stroke-linecap="round"/>
     """
 }
 
 // The rim is much thinner than a bold edge, so that nobody takes it for one.
-pub fn rim(hexagon: Hexagon) -> Html {
+pub fn rim(hexagon: Hexagon, pens: Pens) -> Html {
   """
-    <path class="rim" d="{polygon(hexagon.corners())}" fill="none" stroke="{ink}" stroke-width="2.5"/>
+    <path class="rim" d="{polygon(hexagon.corners())}" fill="none" stroke="{ink}" stroke-width="{units(pens.rim)}"/>
     """
 }
 
 // Draws the diamonds that cover these edges, with one path for each direction.
-pub fn diamonds(covered: [Edge]) -> Html {
+pub fn diamonds(covered: [Edge], pens: Pens) -> Html {
   var paths = List<Html>()
   for direction in Axis.all {
     outlines = covered.filter(edge => edge.axis == direction).map(edge => {
@@ -62,6 +84,6 @@ pub fn diamonds(covered: [Edge]) -> Html {
   }
 
   """
-    <g stroke="{ink}" stroke-width="1.2" stroke-linejoin="round">{paths}</g>
+    <g stroke="{ink}" stroke-width="{units(pens.outline)}" stroke-linejoin="round">{paths}</g>
     """
 }

@@ -1,15 +1,22 @@
 // Lays out the two pages. Each is 180 by 240 mm, which fits both A4 and Letter paper.
 import markup
 import ./grid { Edge, Hexagon, Point }
-import ./picture { column_width, edge_length, ink }
+import ./picture { Pens, column_width, edge_length, ink, usual_pens }
 import ./puzzle { Puzzle }
 
 part proofs/sheet
 
+// The room around the hexagon, in the drawing's units. It holds half of the thickest bold edge.
+const margin = 6
+
+// The hexagon and its margin are this tall on the page, which has four units to a millimeter.
+const window_height = 640
+
 // This isn't given the key, so it can't give it away.
 pub fn puzzle_sheet(hexagon: Hexagon, clues: Set<Edge>, seed: u64) -> Text {
-  edges = hexagon.inner_edges()
-  drawing = [picture.grid_lines(edges), picture.rim(hexagon), bold_edges(hexagon, clues)]
+  pens = pens_for(hexagon)
+  grid = picture.grid_lines(hexagon.inner_edges(), pens)
+  drawing = [grid, picture.rim(hexagon, pens), bold_edges(hexagon, clues, pens)]
   page("Diamonds That Become Cubes", hexagon, seed, drawing, """
     <text x="360" y="88">Tile the hexagon with diamonds, each made of two small triangles.</text>
     <text x="360" y="110">Every bold edge must separate two diamonds of different directions.</text>
@@ -35,22 +42,29 @@ pub proof fn order_of_clues_is_hidden(
 
 pub fn key_sheet(puzzle: Puzzle, seed: u64) -> Text {
   hexagon = puzzle.key.hexagon
-  faces = picture.diamonds(puzzle.key.diamonds.keys())
-  drawing = [faces, picture.rim(hexagon), bold_edges(hexagon, puzzle.clues)]
+  pens = pens_for(hexagon)
+  faces = picture.diamonds(puzzle.key.diamonds.keys(), pens)
+  drawing = [faces, picture.rim(hexagon, pens), bold_edges(hexagon, puzzle.clues, pens)]
   page("Diamonds That Become Cubes: Key", hexagon, seed, drawing, """
     <text x="360" y="88">Shade each direction differently, and a stack of cubes appears.</text>
     <text x="360" y="110">The pale diamonds face up. Every bold edge is a fold between two faces.</text>
     """)
 }
 
+// Lines shrink with the drawing, but none may come out thinner than 0.15 mm, or it wouldn't print.
+fn pens_for(hexagon: Hexagon) -> Pens {
+  thinnest_on_page = 6  // This is 0.15 mm, in tenths of the page's unit.
+  height = 2 * (hexagon.size * edge_length + margin)
+  usual_pens.at_least((thinnest_on_page * height).ceil_div(window_height))
+}
+
 // They're drawn in the grid's order, so that the file doesn't show how they were chosen.
-fn bold_edges(hexagon: Hexagon, clues: Set<Edge>) -> Html {
-  picture.bold_edges(hexagon.inner_edges().filter(edge => clues.has(edge)))
+fn bold_edges(hexagon: Hexagon, clues: Set<Edge>, pens: Pens) -> Html {
+  picture.bold_edges(hexagon.inner_edges().filter(edge => clues.has(edge)), pens)
 }
 
 // The drawing is scaled to fill the middle of the page, whatever the hexagon's size.
 fn page(title: Str, hexagon: Hexagon, seed: u64, drawing: [Html], captions: Html) -> Text {
-  margin = 6
   half_width = hexagon.size * column_width + margin
   half_height = hexagon.size * edge_length + margin
   view = "{-half_width} {-half_height} {2 * half_width} {2 * half_height}"
@@ -63,7 +77,7 @@ fn page(title: Str, hexagon: Hexagon, seed: u64, drawing: [Html], captions: Html
     {captions}
     <text x="360" y="946" font-size="12">Size {hexagon.size}, seed {seed}</text>
     </g>
-    <svg id="hexagon" x="20" y="152" width="680" height="640" viewBox="{view}">{drawing}</svg>
+    <svg id="hexagon" x="20" y="152" width="680" height="{window_height}" viewBox="{view}">{drawing}</svg>
     </svg>
     """
 
@@ -82,8 +96,9 @@ fn examples() -> Html {
 }
 
 fn example(center: Int, bold: Edge, diamonds: [Edge], caption: Str) -> Html {
+  drawing = [picture.diamonds(diamonds, usual_pens), picture.bold_edges([bold], usual_pens)]
   """
-    <g transform="translate({center} 868) scale(0.6)">{picture.diamonds(diamonds)}{picture.bold_edges([bold])}</g>
+    <g transform="translate({center} 868) scale(0.6)">{drawing}</g>
     <text x="{center}" y="908" font-size="14">{caption}</text>
     """
 }
