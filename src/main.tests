@@ -18,6 +18,16 @@ test "the puzzle is printed or saved, and the key is saved" with scenarios {
   })
 }
 
+test "sizes up to the largest are accepted, and both sheets are saved" with scenarios {
+  set_time_limit(120s)
+  size = each(11, 20, 30)
+  (puzzle, key) = expected_sheets(size, 7)
+  with_tool(() => {
+    expect run_command("--size {size} --seed 7 --out p.svg --key k.svg") == CommandResult {}
+    expect read_file("p.svg") == puzzle and read_file("k.svg") == key
+  })
+}
+
 test "a seed of any length reaches both sheets, at size 4 unless one is given" with scenarios {
   seed = each(u64(0), 0x1_0000_0007, u64.max_value())
   (puzzle, key) = expected_sheets(4, seed)
