@@ -25,6 +25,8 @@
 - A bold edge is never on the rim, since it needs a diamond on each side.
 - The size is from 1 to 30. Any other whole number is refused at once, with exit code 2 and a
   message that gives the range. Nothing is printed, and no file is made or changed.
+- The hexagon always fills the same space, so its lines get thinner as the size grows, until they
+  reach 0.15 mm. From size 22, the rim is no thicker than the lines inside it.
 - A new puzzle's seed is below a million, so that it's easy to copy. `--seed` takes any unsigned
   64-bit number.
 - `--out` and `--key` replace files that exist. The puzzle is written first, and stays if the key

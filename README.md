@@ -35,6 +35,8 @@ It's also proved that:
   The key is only drawn if it's asked for.
 - The puzzle's SVG depends on nothing but the size, the seed at its foot and which edges are bold.
   So the order in which they were chosen doesn't show.
+- The thickness that's chosen for bold edges is at least three times that of the other lines, and at
+  most a fifth of an edge's length. That the sheets are drawn with it is only tested.
 
 The proofs stop at the drawing: none says that a sheet shows what it was handed, or that it's saved.
 They rely on the claims of Stet's own libraries.
@@ -46,13 +48,16 @@ They rely on the claims of Stet's own libraries.
 - **The rules on the sheet,** word for word, and that each small example fits its caption.
 - **That the puzzle gives nothing else away.** Its file is a blank sheet but for the seed and the
   bold edges, which are written in the grid's order.
-- **That a reader can see it all.** Bold edges are thick, dark and on top, nothing is cropped, and
-  the shades differ in black and white. These tests work from the SVG's numbers and guess the width
-  of text. None runs a real viewer.
+- **That a reader can see it all,** on both sheets at every size from 1 to 30. The whole hexagon is
+  there and nothing is cropped, every line is at least 0.15 mm thick when printed at full scale, and
+  bold edges are thick, dark and on top. Each size is tried with one seed, and its puzzle again with
+  every edge bold. The shades differ in black and white. These tests work from the SVG's numbers and
+  guess the width of text. None runs a real viewer.
 - **That the key is a true picture of stacked cubes,** which is compared with a model in three
   dimensions up to size 4, and how full the room is.
-- **That a seed makes the puzzle that it always has.** Over 130 are pinned, of sizes 2 to 6 and 30,
-  with seeds up to the largest.
+- **That a seed makes the puzzle that it always has.** Over 200 are pinned, of every size, with
+  seeds up to the largest. Some at each size are pinned with their keys: byte for byte up to size
+  10, and above that in all but the thickness of the hexagon's lines.
 - **That stacking the cubes finishes.** It looks for each nook at random, so it has no fixed limit.
 - **The command line,** and that each sheet goes to the right file, whether by its name, a link or a
   redirected stream. Sizes outside 1 to 30 are drawn at random, and must leave every file alone.
