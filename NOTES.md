@@ -9,29 +9,61 @@
 4. Removing any one bold edge would allow a second tiling. The bold edges needn't be the fewest
    possible.
 5. The key looks like cubes stacked in a corner, with one shade for each direction.
-6. The puzzle and its key show the same bold edges, and the puzzle gives nothing else away. The seed
-   at its foot is the exception, as anyone who has the program can make the key from it. It stays on
-   the puzzle, since that's the sheet that a leader still has when the key is lost.
-7. The same size and seed always make the same puzzle, so a lost key can be made again.
+6. The puzzle, its key and its steps show the same bold edges, and the puzzle gives nothing else
+   away. Its foot is the exception. That has the level if one was asked for, and the seed, from
+   which anyone who has the program can make the key. The seed stays on the puzzle, since that's the
+   sheet that a leader still has when the key is lost.
+7. The same size and seed always make the same puzzle, so a lost key can be made again. The size and
+   seed at a foot do so without `--level`.
 8. The rules and examples on the sheet teach the rule that the puzzle was made by.
 9. At every size that's accepted, a reader with the printed page can see the whole hexagon, and can
-   tell every bold edge from the other lines. On both sheets, every line is at least 0.15 mm thick.
+   tell every bold edge from the other lines. On every sheet, every line is at least 0.15 mm thick.
    A bold edge is at least three times as thick as any other line near it, the rim included, and no
    thicker than a fifth of its length.
+10. Every numbered diamond follows from the bold edges and the lower numbers alone, by the move that
+    the sheet shows.
+11. A puzzle's level is true, in whatever order a solver makes the moves.
+12. Each number is inside its diamond, touches no line, shows on its shade in black and white, and
+    is in type no smaller than the foot's.
+
+In rules 10 and 11:
+- A diamond inside the hexagon is *open* if both its triangles are free, it covers no bold edge, and
+  it wouldn't meet a placed diamond of its own direction across a bold edge.
+- A *forced move* places the only open diamond on some free triangle.
+- A *trial* takes a free triangle, and tries each of its open diamonds, followed by forced moves
+  alone. If all but one lead to a free triangle with no open diamond, it places that one, and
+  nothing else.
+- A puzzle is `easy` if forced moves alone finish it, and `expert` if forced moves and trials
+  together can't. Otherwise it's `medium` if forced moves alone place at least half of the diamonds,
+  and `hard` if they don't.
 
 ## Other rules that a user would notice
 - The stack fills between a third and two thirds of the room, rounded up, so it's never empty. At
   size 1 it's always the one cube.
 - A bold edge is never on the rim, since it needs a diamond on each side.
-- The size is from 1 to 30. Any other whole number is refused at once, with exit code 2 and a
-  message that gives the range. Nothing is printed, and no file is made or changed.
+- The size is from 1 to 30, but from 1 to 8 with `--grade` or `--steps`, and from 3 to 8 with
+  `--level`. Any other whole number is refused at once, with exit code 2 and a message that gives
+  the range for the options that were given. So is any level but `easy`, `medium` or `hard`, with
+  those words. Nothing is printed, and no file is made or changed.
 - The hexagon always fills the same space, so its lines get thinner as the size grows, until they
   reach 0.15 mm. From size 22, the rim is no thicker than the lines inside it.
-- A new puzzle's seed is below a million, so that it's easy to copy. `--seed` takes any unsigned
-  64-bit number.
-- `--out` and `--key` replace files that exist. The puzzle is written first, and stays if the key
-  can't be saved. If both name one file, it keeps the puzzle, and the command exits with 2. That
-  includes links, hard links and redirected streams, as in `--key a.svg > a.svg`. It can't see
-  through a pipe, so with `--key a.svg | tee a.svg` one sheet is lost.
-- If the key can't be saved, an older key in that file stays there, beside the new puzzle.
-- Puzzles aren't graded. The size is the only control over difficulty.
+- A new puzzle's seed is below a million, so that it's easy to copy, even with `--level`. `--seed`
+  takes any unsigned 64-bit number.
+- `--level` makes the first puzzle of that level from `--seed` on, and 0 follows the largest seed.
+  If 1,000 seeds in a row fail, it says so and exits with 1, saving nothing.
+- Each sheet's foot gives the level only with `--level`. The steps always name it, under the title.
+- `--grade` prints its line in place of the puzzle, and sheets with named files are still saved. The
+  count is of the diamonds that are placed before any trial.
+- Each step is a forced move if there is one, and otherwise a trial, whose number is ringed, with a
+  dot in the triangle that was tried. If either of its triangles would do, the dot is in the left.
+- Where there's a choice, a step places the diamond whose centre is nearest to the last one's, or at
+  first to the hexagon's. Of two that are as near, it takes the higher, and then the one on the left.
+- For an expert puzzle, the numbers stop when neither move is left, and the sheet says so. The rest
+  of the key is still shaded.
+- `--out`, `--key` and `--steps` replace files that exist. The order is puzzle, key, steps and then
+  the grade's line, and a failure stops the rest. If two would go to one file, it keeps the earlier,
+  and the command exits with 2. That includes links, hard links and redirected streams, as in
+  `--key a.svg > a.svg`. It can't see through a pipe, so with `--key a.svg | tee a.svg` one sheet is
+  lost.
+- If the key or the steps aren't saved, an older sheet in that file stays there, beside the new
+  puzzle.
