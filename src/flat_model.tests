@@ -43,10 +43,10 @@ pub fn separates(diamonds: [Shape], bold: Shape) -> Bool {
 
 // A place where a diamond could go. `halves` are the positions of its two triangles in the list of
 // them all, and `beside` has those of the bold edges along its sides.
-type Spot { shape: Shape, direction: Shape, halves: List<Int>, beside: List<Int> }
+pub data Spot { shape: Shape, direction: Shape, halves: List<Int>, beside: List<Int> }
 
 // Returns each pair of triangles that share a side which isn't bold.
-fn spots(all: [Shape], clues: [Shape]) -> List<Spot> {
+pub fn spots(all: [Shape], clues: [Shape]) -> List<Spot> {
   var first_with = Map<Shape, Int>(), found = List<Spot>()
   for at, triangle in all {
     for tip in triangle {
@@ -63,10 +63,10 @@ fn spots(all: [Shape], clues: [Shape]) -> List<Spot> {
   found
 }
 
-fn positions(count: Int) -> List<Int> { List.filled_by(count, at => at) }
+pub fn positions(count: Int) -> List<Int> { List.filled_by(count, at => at) }
 
 // Two diamonds clash if they overlap, or have the same direction on both sides of a bold edge.
-fn clash(one: Spot, other: Spot) -> Bool {
+pub fn clash(one: Spot, other: Spot) -> Bool {
   one.halves.any(half => other.halves.has(half))
     or one.beside.any(clue => other.beside.has(clue)) and one.direction == other.direction
 }

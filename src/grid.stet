@@ -55,6 +55,10 @@ pub fn Point.edge_in(self, axis: Axis) -> Edge {
   Edge { start: @back(axis), axis }
 }
 
+pub fn Side.opposite(self) -> Side {
+  if self is :left { :right } else { :left }
+}
+
 // Returns the axis that follows this one, going forward around a triangle on the given side.
 pub fn Axis.next(self, side: Side) -> Axis {
   match (self, side) {

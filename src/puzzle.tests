@@ -1,16 +1,12 @@
 import codec
 import sha256
-import ./flat_model { Shape, expect_sound_puzzle }
+import ./flat_model { expect_sound_puzzle }
 import ./grid { Point }
-
-fn on_paper(points: [Point]) -> Shape { points.map(p => (p.y - p.x, p.x + p.y)).sorted() }
+import ./shapes { diamond_shape, line_shape }
 
 fn expect_sound(puzzle: Puzzle) {
-  clues = puzzle.clues.map(edge => on_paper([edge.start, edge.end()]))
-  key = puzzle.key.diamonds.map(edge => {
-    on_paper([edge.start, edge.end(), edge.apex(:left), edge.apex(:right)])
-  })
-
+  clues = puzzle.clues.map(line_shape)
+  key = puzzle.key.diamonds.map(diamond_shape)
   expect_sound_puzzle(puzzle.key.hexagon.size, clues, key)
 }
 
