@@ -37,3 +37,36 @@ fn Board.ways(self, triangle: Triangle) -> Int {
 pub fn Board.is_forced(self, diamond: Edge) -> Bool {
   @ways(diamond.triangle(:left)) == 1 or @ways(diamond.triangle(:right)) == 1
 }
+
+// If a trial places this open diamond, returns which of its triangles is tried.
+pub fn Board.trial_for(self, diamond: Edge) -> Side? {
+  side: Side = if @others_fail(diamond, :left) {
+    :left
+  } else if @others_fail(diamond, :right) {
+    :right
+  } else {
+    return none
+  }
+
+  if @leads_to_dead_end(diamond) { none } else { side }
+}
+
+// True if every other open diamond on one of this diamond's triangles leads to a dead end.
+fn Board.others_fail(self, diamond: Edge, side: Side) -> Bool {
+  Axis.all.all(axis => {
+    other = diamond.triangle(side).edge(axis)
+    other == diamond or not @open.has(other) or @leads_to_dead_end(other)
+  })
+}
+
+// True if placing this open diamond, and then forced moves alone, leaves a free triangle with no
+// open diamond.
+fn Board.leads_to_dead_end(self, diamond: Edge) -> Bool {
+  var board = copy self
+  board.place(diamond)
+  loop {
+    tight = board.free.keys().first_where(triangle => board.ways(triangle) <= 1) else return false
+    axis = Axis.all.first_where(axis => board.open.has(tight.edge(axis))) else return true
+    board.place(tight.edge(axis))
+  }
+}

@@ -1,13 +1,20 @@
 import random
 import ./move_model { Paper }
 import ./puzzle { Puzzle }
-import ./shapes { diamond_shape, line_shape }
+import ./shapes { diamond_shape, line_shape, triangle_shape }
 
 fn expect_same_moves(board: Board, paper: Paper) {
   expect board.is_finished() == paper.is_finished()
   expect Set.of(board.open.map(diamond_shape)) == paper.open_diamonds()
   forced = board.open.filter(diamond => board.is_forced(diamond))
   expect Set.of(forced.map(diamond_shape)) == paper.forced_moves()
+
+  trials = paper.trials()
+  for diamond in board.open {
+    tried =
+      Side.all.filter(side => trials.has((triangle_shape(diamond, side), diamond_shape(diamond))))
+    expect board.trial_for(diamond) == tried.first()
+  }
 }
 
 test "a board has the model's moves, as a key is laid in any order" (seed: u64) {

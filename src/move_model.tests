@@ -56,3 +56,36 @@ pub fn Paper.forced_moves(self) -> Set<Shape> {
 
   moves
 }
+
+// Returns each triangle on which a trial succeeds, with the diamond that it places.
+pub fn Paper.trials(self) -> Set<(Shape, Shape)> {
+  survives = positions(@spots.size).map(at => @is_open(at, @is_placed) and not @is_dead_end(at))
+  var found = Set<(Shape, Shape)>()
+  for at, triangle in @triangles {
+    if @on[at].filter(spot => survives[spot]) is [only] {
+      found.add((triangle, @spots[only].shape))
+    }
+  }
+
+  found
+}
+
+fn Paper.is_dead_end(self, tried: Int) -> Bool {
+  var is_placed = copy @is_placed, has_moved = true
+  is_placed[tried] = true
+  while has_moved {
+    has_moved = false
+    for triangle in 0..@triangles.size {
+      match @ways(triangle, is_placed) {
+        some([]) => return true
+        some([only]) => {
+          is_placed[only] = true
+          has_moved = true
+        }
+        else => {}
+      }
+    }
+  }
+
+  false
+}
