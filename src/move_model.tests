@@ -1,5 +1,6 @@
 // The moves, slowly and in the words of NOTES.md. Like the flat solver that it's built on, this
 // calls none of the program's code.
+import random
 import ./flat_model { Shape, Spot, clash, positions, spots, triangles }
 
 // Triangles and spots are named by their positions in these lists. `on` has each triangle's spots,
@@ -88,4 +89,59 @@ fn Paper.is_dead_end(self, tried: Int) -> Bool {
   }
 
   false
+}
+
+// Returns a puzzle's level, how many diamonds forced moves place, and how many both moves do. The
+// seed chooses the order of the moves. Once trials begin, one may come before a forced move.
+pub fn grade(size: Int, clues: [Shape], seed: u64) -> (Text, Int, Int) {
+  var paper = Paper.new(size, clues), rng = random.new(seed), forced = 0
+  while rng.choice(paper.forced_moves().keys()) is some(diamond) {
+    paper.place(diamond)
+    forced += 1
+  }
+
+  if paper.is_finished() { return ("easy", forced, forced) }
+
+  var placed = forced
+  loop {
+    var moves = paper.forced_moves().keys()
+    if moves.is_empty() or rng.below(8) == 0 { moves.append(paper.trials().map(trial => trial.1)) }
+    paper.place(rng.choice(moves) else break)
+    placed += 1
+  }
+
+  if not paper.is_finished() { return ("expert", forced, placed) }
+  (if 2 * forced >= 3 * size * size { "medium" } else { "hard" }, forced, placed)
+}
+
+// A trial has the triangle that was tried.
+pub data Move { diamond: Shape, tried: Shape? }
+
+// Returns a number that grows with the distance between two diamonds' centers.
+fn distance(one: Shape, other: Shape) -> Int {
+  across = one.sum(dot => dot.0) - other.sum(dot => dot.0)
+  down = one.sum(dot => dot.1) - other.sum(dot => dot.1)
+  3 * across * across + down * down
+}
+
+// Checks that each move follows from those before it, is a trial only if no move is forced, and is
+// as near to the last as any other. No move may be left at the end.
+pub fn expect_worked_solution(size: Int, clues: [Shape], moves: [Move]) {
+  var paper = Paper.new(size, clues), last: Shape = [(0, 0)]
+  for move in moves {
+    var choices = paper.forced_moves().keys()
+    expect choices.is_empty() == (move.tried is not none)
+    if move.tried is some(triangle) {
+      trials = paper.trials()
+      expect trials.has((triangle, move.diamond))
+      choices = trials.map(trial => trial.1)
+    }
+
+    expect choices.has(move.diamond)
+    expect choices.all(other => distance(move.diamond, last) <= distance(other, last))
+    paper.place(move.diamond)
+    last = move.diamond
+  }
+
+  expect paper.forced_moves().is_empty() and paper.trials().is_empty()
 }
