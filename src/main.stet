@@ -1,9 +1,10 @@
-// cubes [--size N] [--seed N] [--out FILE] [--key FILE]
+// cubes [--size N] [--seed N] [--out FILE] [--key FILE] [--grade]
 import cli
 import io
 import ./grid { Hexagon, SideLength, max_size }
 import ./puzzle { Puzzle }
 import ./sheet
+import ./solution { Solution, max_solved_size }
 
 // A fresh seed is short, so that it's easy to copy from a printed sheet.
 const fresh_seeds = 1_000_000
@@ -15,17 +16,57 @@ data Options {
   seed: u64?,            // make an old puzzle again; give --size too, as both are at its foot
   out: cli.File?,        // save the puzzle's SVG here, instead of printing it
   key: cli.File?,        // also save the shaded answer's SVG here
+  grade: Bool,           // print the puzzle's level instead of the puzzle; for sizes 1 to 8
 }
 
 Options is cli.Cli { size as "-n --size", out as "-o --out", key as "-k --key" }
 
-// True if both sheets would go to one file that exists now. A printed puzzle may be in a file too,
-// as with `--key a.svg > a.svg`.
-fn Options.has_one_file(self) -> Bool {
-  @key is some(key) and io.is_same_file(@out?.path() else "/dev/stdout", key.path())
+// What a run can write, in the order that it does.
+table Output | unwritten: Literal {
+  puzzle     | "the puzzle wasn't saved"
+  key        | "the key wasn't saved"
+  grade      | "the grade wasn't printed"
 }
 
-type OneFileForBothSheets {}
+fn Options.asks_for(self, output: Output) -> Bool {
+  match output {
+    :puzzle => @out is not none or not @grade
+    :key => @key is not none
+    :grade => @grade
+  }
+}
+
+// Returns none for standard output.
+fn Options.path(self, output: Output) -> Path? {
+  match output {
+    :puzzle => @out?.path()
+    :key => @key?.path()
+    :grade => none
+  }
+}
+
+fn Options.place_name(self, output: Output) -> Literal {
+  match output {
+    :puzzle if @out is not none => "--out"
+    :key => "--key"
+    :puzzle | :grade => "standard output"
+  }
+}
+
+// Returns an earlier output that goes to the same file, if that file exists now. What's printed may
+// be in a file too, as with `--key a.svg > a.svg`.
+fn Options.earlier_in_file_of(self, output: Output) -> Output? {
+  for earlier in Output.all[..Int(output)] {
+    if @asks_for(earlier)
+        and io.is_same_file(@path(earlier) else "/dev/stdout", @path(output) else "/dev/stdout") {
+      return earlier
+    }
+  }
+
+  none
+}
+
+type OneFile { earlier: Output, later: Output }
 
 fn run(options: Options) {
   // Both sheets show the one puzzle that was made, with the size and seed that made it.
@@ -51,34 +92,68 @@ fn run(options: Options) {
   seed = options.seed else u64(Random.below(fresh_seeds))
   puzzle = Puzzle.from_seed(hexagon, seed)
 
-  // Saving the puzzle can part two names of one file, as in `--out a --key /dev/stdout > a`. It can
-  // also make the file that they both name. So they're compared before it and after it. A bad path
-  // is left for the later calls to report, so that the puzzle is saved even if its key can't be.
-  had_one_file = options.has_one_file() catch _ { false }
-  io.save_or_print(options.out?.path(), add => add(sheet.puzzle_sheet(hexagon, puzzle.clues, seed)))
+  // Saving a sheet can part two names of one file, as in `--out a --key /dev/stdout > a`. It can
+  // also make the file that they both name. So they're compared at the start, and again at each
+  // turn. A bad path is left until its turn, so that the puzzle is saved even if its key can't be.
+  outputs = Output.all.filter(output => options.asks_for(output))
+  at_start = outputs.map(output => options.earlier_in_file_of(output) catch _ { none })
+  for at, output in outputs {
+    if (at_start[at] else options.earlier_in_file_of(output)) is some(earlier) {
+      fail OneFile { earlier, later: output }
+    }
 
-  key = options.key else return
-  if had_one_file or options.has_one_file() { fail OneFileForBothSheets {} }
+    text = match output {
+      :puzzle => sheet.puzzle_sheet(hexagon, puzzle.clues, seed)
+      :key => sheet.key_sheet(puzzle, seed)
+      :grade => grade_line(puzzle, seed)
+    }
 
-  io.save_or_print(key.path(), add => add(sheet.key_sheet(puzzle, seed)))
+    io.save_or_print(options.path(output), add => add(text))
+  }
 }
 
-// std/cli gives the range for a size that's outside it, but not for one that's too long for an Int.
-fn with_size_range(take error: cli.Error) -> cli.Error {
-  if error.reason is :invalid and error.name.unquoted() == "--size" {
-    return cli.invalid("cubes", "--size must be 1 to {max_size}")
+fn grade_line(puzzle: Puzzle, seed: u64) -> Text {
+  Solution { level, forced, .. } = Solution.of(puzzle)
+  count = "{forced} of {puzzle.key.diamonds.size} diamonds"
+  "Size {puzzle.key.hexagon.size}, seed {seed}: {level}, forced moves place {count}\n"
+}
+
+table Sizes | least: Int | most: Int       | when: Literal {
+  plain     | 1          | max_size        | ""
+  solved    | 1          | max_solved_size | " with --grade"
+}
+
+fn Sizes.allowed(is_solved: Bool) -> Sizes {
+  if is_solved { :solved } else { :plain }
+}
+
+fn Sizes.refusal(self) -> cli.Error {
+  cli.invalid("cubes", "--size must be {@least} to {@most}{@when}")
+}
+
+fn read_options() -> Options {
+  options = cli.read<Options>("cubes") catch e {
+    if e.reason is not :invalid or e.name.unquoted() != "--size" { fail e }
+
+    // The size is outside its type, or too long for an Int. std/cli then gives no Options, but the
+    // range to report still depends on them.
+    fail Sizes.allowed(is_given("--grade")).refusal()
   }
 
-  error
+  sizes = Sizes.allowed(options.grade)
+  if not (sizes.least <= options.size <= sizes.most) { fail sizes.refusal() }
+  options
 }
 
+fn is_given(option: Str) -> Bool { Env.args().any(argument => argument.cut('=').0 == option) }
+
 fn main() -> u8 {
-  options = cli.read<Options>("cubes") catch e { return cli.report(with_size_range(e)) }
+  options = read_options() catch e { return cli.report(e) }
   run(options) catch e {
     return match e {
-      OneFileForBothSheets(_) => {
-        output: LogLine = if options.out is none { "standard output" } else { "--out" }
-        io.report(2, "cubes: --key is the same file as {output}, so the key wasn't saved")
+      OneFile(clash) => {
+        (earlier, later) = (options.place_name(clash.earlier), options.place_name(clash.later))
+        io.report(2, "cubes: {later} is the same file as {earlier}, so {clash.later.unwritten}")
       }
       io.Error(reason) => io.report(1, "cubes: {reason}")
     }

@@ -78,8 +78,8 @@ test "a bad number is refused" with scenarios {
 }
 
 // Runs the command over two old sheets, and again with none.
-fn expect_size_refused(size_option: Str) {
-  refusal = CommandResult { exit_code: 2, stderr: "cubes: --size must be 1 to 30 (see --help)\n" }
+fn expect_size_refused(size_option: Str, range: Str = "1 to 30") {
+  refusal = CommandResult { exit_code: 2, stderr: "cubes: --size must be {range} (see --help)\n" }
   with_tool(() => {
     expect run_command("{size_option} --seed 7 --key k.svg") == refusal
     expect read_file("k.svg") is none
@@ -144,4 +144,42 @@ test "a sheet replaces all of a longer file, so nothing of an old key is left in
     expect run_command("-n 1 --seed 1 --out a.svg --key b.svg") == CommandResult {}
     expect read_file("a.svg") == puzzle and read_file("b.svg") == key
   })
+}
+
+test "the grade is printed in place of the puzzle" with scenarios {
+  (arguments, line) = each(
+    ("--size 1 --seed 0", "Size 1, seed 0: easy, forced moves place 3 of 3 diamonds"),
+    ("--size 4 --seed 7", "Size 4, seed 7: easy, forced moves place 48 of 48 diamonds"),
+    ("--seed 20", "Size 4, seed 20: medium, forced moves place 24 of 48 diamonds"),
+    ("--size 5 --seed 21", "Size 5, seed 21: hard, forced moves place 37 of 75 diamonds"),
+    ("--size 7 --seed 972", "Size 7, seed 972: expert, forced moves place 73 of 147 diamonds"),
+    ("--size 8 --seed 7", "Size 8, seed 7: easy, forced moves place 192 of 192 diamonds"),
+  )
+  with_tool(() => {
+    expect run_command("{arguments} --grade") == CommandResult { stdout: "{line}\n" }
+  })
+}
+
+test "with a grade, the usual sheets are still saved to named files" with scenarios {
+  (puzzle, key) = expected_sheets(4, 7)
+  with_tool(() => {
+    graded = run_command("--seed 7 --grade")
+    expect run_command("--seed 7 --grade --key alone.svg") == graded
+    expect run_command("--seed 7 --grade --out p.svg --key k.svg") == graded
+    expect read_file("p.svg") == puzzle and read_file("k.svg") == key
+    expect read_file("alone.svg") == key
+  })
+}
+
+test "no grade is printed after a failure" with scenarios {
+  (files, exit_code) = each(("--out nowhere/a", 1), ("--key nowhere/a", 1), ("--out a --key a", 2))
+  with_tool(() => {
+    result = run_command("--seed 7 --grade {files}")
+    expect result.exit_code == u8(exit_code) and result.stdout.is_empty()
+  })
+}
+
+test "a size that can't be graded is refused with the range that can" with scenarios {
+  size = each("0", "-1", "9", "30", "31", "10000000000000000000")
+  expect_size_refused(each("--size {size} --grade", "--grade -n {size}"), "1 to 8 with --grade")
 }

@@ -3,6 +3,9 @@ import ./board { Board }
 import ./grid { Edge, Point, Side }
 import ./puzzle { Puzzle }
 
+// The command solves no puzzle that's larger.
+pub const max_solved_size = 8
+
 pub type Level = easy | medium | hard | expert
 
 // For a trial, `tried` says which of the diamond's triangles was tried. A forced move has none.

@@ -29,6 +29,14 @@ grep -q 'the same file as --out' err
 cmp key.svg again.svg
 "$PROGRAM" --size 5 --seed 7 --out /dev/null --key /dev/stdout | cmp key.svg -
 
+# Nor does the grade's line follow a sheet into its file, or down a pipe.
+code=0
+"$PROGRAM" --size 5 --seed 7 --grade --key both.svg > both.svg 2> err || code=$?
+test "$code" = 2
+cmp key.svg both.svg
+grep -q "standard output is the same file as --key, so the grade wasn't printed" err
+"$PROGRAM" --size 5 --seed 7 --grade --out /dev/stdout 2> err | cmp puzzle.svg -
+
 code=0
 "$PROGRAM" --size 0 2> err || code=$?
 test "$code" = 2
