@@ -1,13 +1,26 @@
-// cubes [--size N] [--seed N] [--out FILE] [--key FILE] [--grade]
+// cubes [--size N] [--seed N] [--out FILE] [--key FILE] [--level LEVEL] [--grade]
 import cli
 import io
+import system
 import ./grid { Hexagon, SideLength, max_size }
 import ./puzzle { Puzzle }
 import ./sheet
-import ./solution { Solution, max_solved_size }
+import ./solution { Level, Solution, first_seed_of, max_solved_size }
 
 // A fresh seed is short, so that it's easy to copy from a printed sheet.
 const fresh_seeds = 1_000_000
+
+// The search for a level gives up after this many seeds in a row.
+const max_tries = 1000
+
+type Tries = Int where 1 <= it <= max_tries
+
+// An expert puzzle is too rare to ask for.
+table Choice | level: Level {
+  easy       | :easy
+  medium     | :medium
+  hard       | :hard
+}
 
 // Makes a puzzle in which a hexagon is tiled with diamonds, and the answer looks like stacked
 // cubes.
@@ -16,10 +29,13 @@ data Options {
   seed: u64?,            // make an old puzzle again; give --size too, as both are at its foot
   out: cli.File?,        // save the puzzle's SVG here, instead of printing it
   key: cli.File?,        // also save the shaded answer's SVG here
+  level: Choice?,        // make the first puzzle of this level, from the seed on; for sizes 3 to 8
   grade: Bool,           // print the puzzle's level instead of the puzzle; for sizes 1 to 8
 }
 
-Options is cli.Cli { size as "-n --size", out as "-o --out", key as "-k --key" }
+Options is cli.Cli {
+  size as "-n --size", out as "-o --out", key as "-k --key", level as "--level"
+}
 
 // What a run can write, in the order that it does.
 table Output | unwritten: Literal {
@@ -68,29 +84,49 @@ fn Options.earlier_in_file_of(self, output: Output) -> Output? {
 
 type OneFile { earlier: Output, later: Output }
 
-fn run(options: Options) {
-  // Both sheets show the one puzzle that was made, with the size and seed that made it.
-  claim Puzzle.from_seed.calls.size <= 1
+type LevelNotFound { level: Level, start: u64 }
+
+fn choose_seed(options: Options, tries: Tries) -> u64 {
+  claim if succeeds and options.seed is none { result < 1_000_000 }
+
+  choice = options.level else return options.seed else u64(Random.below(fresh_seeds))
+
+  // A fresh search starts low enough that its last seed is still short.
+  start = options.seed else u64(Random.below(fresh_seeds - tries + 1))
+  first_seed_of(choice.level, Hexagon { size: options.size }, start, tries)
+    else fail LevelNotFound { level: choice.level, start }
+}
+
+fn run(options: Options, tries: Tries) {
+  // Every sheet shows the puzzle of the one seed that was chosen, with that size and seed.
+  claim choose_seed.calls.size <= 1
+  claim if options.level is none { Puzzle.from_seed.calls.size <= 1 }
   claim before Puzzle.from_seed(made_for, from) {
-    made_for.size == options.size and if options.seed is some(asked) { from == asked }
+    made_for.size == options.size
+      and if options.level is none and options.seed is some(asked) { from == asked }
   }
 
-  claim before sheet.puzzle_sheet(shown, clues, foot) {
-    any Puzzle.from_seed(made_for, from) returned made {
-      shown == made_for and foot == from and identical(clues, made.clues)
-    }
+  claim before sheet.puzzle_sheet(shown, clues, foot, level) {
+    level == options.level?.level
+      and choose_seed returned foot
+      and any Puzzle.from_seed(made_for, from) returned made {
+        shown == made_for and foot == from and identical(clues, made.clues)
+      }
   }
 
-  claim before sheet.key_sheet(shown, foot) {
-    any Puzzle.from_seed(_, from) returned made { foot == from and identical(shown, made) }
+  claim before sheet.key_sheet(shown, foot, level) {
+    level == options.level?.level
+      and choose_seed returned foot
+      and any Puzzle.from_seed(_, from) returned made { foot == from and identical(shown, made) }
   }
 
   // The key is only drawn if it's asked for.
   claim if options.key is none { sheet.key_sheet never called }
 
   hexagon = Hexagon { size: options.size }
-  seed = options.seed else u64(Random.below(fresh_seeds))
+  seed = choose_seed(options, tries)
   puzzle = Puzzle.from_seed(hexagon, seed)
+  level = options.level?.level
 
   // Saving a sheet can part two names of one file, as in `--out a --key /dev/stdout > a`. It can
   // also make the file that they both name. So they're compared at the start, and again at each
@@ -103,8 +139,8 @@ fn run(options: Options) {
     }
 
     text = match output {
-      :puzzle => sheet.puzzle_sheet(hexagon, puzzle.clues, seed)
-      :key => sheet.key_sheet(puzzle, seed)
+      :puzzle => sheet.puzzle_sheet(hexagon, puzzle.clues, seed, level)
+      :key => sheet.key_sheet(puzzle, seed, level)
       :grade => grade_line(puzzle, seed)
     }
 
@@ -121,10 +157,11 @@ fn grade_line(puzzle: Puzzle, seed: u64) -> Text {
 table Sizes | least: Int | most: Int       | when: Literal {
   plain     | 1          | max_size        | ""
   solved    | 1          | max_solved_size | " with --grade"
+  chosen    | 3          | max_solved_size | " with --level"
 }
 
-fn Sizes.allowed(is_solved: Bool) -> Sizes {
-  if is_solved { :solved } else { :plain }
+fn Sizes.allowed(has_level: Bool, is_solved: Bool) -> Sizes {
+  if has_level { :chosen } else if is_solved { :solved } else { :plain }
 }
 
 fn Sizes.refusal(self) -> cli.Error {
@@ -137,23 +174,33 @@ fn read_options() -> Options {
 
     // The size is outside its type, or too long for an Int. std/cli then gives no Options, but the
     // range to report still depends on them.
-    fail Sizes.allowed(is_given("--grade")).refusal()
+    fail Sizes.allowed(is_given("--level"), is_given("--grade")).refusal()
   }
 
-  sizes = Sizes.allowed(options.grade)
+  sizes = Sizes.allowed(options.level is not none, options.grade)
   if not (sizes.least <= options.size <= sizes.most) { fail sizes.refusal() }
   options
 }
 
 fn is_given(option: Str) -> Bool { Env.args().any(argument => argument.cut('=').0 == option) }
 
-fn main() -> u8 {
+fn main() -> u8 { command(max_tries) }
+
+// No known run of seeds is as long as the real limit, so tests pass a lower one.
+fn command(tries: Tries) -> u8 {
   options = read_options() catch e { return cli.report(e) }
-  run(options) catch e {
+  run(options, tries) catch e {
     return match e {
       OneFile(clash) => {
         (earlier, later) = (options.place_name(clash.earlier), options.place_name(clash.later))
         io.report(2, "cubes: {later} is the same file as {earlier}, so {clash.later.unwritten}")
+      }
+      LevelNotFound(search) => {
+        seeds = "{tries.with_commas()} seeds in a row from {search.start}"
+        io.report(
+          1,
+          "cubes: {system.unquoted_line(seeds)} made no {search.level} puzzle of size {options.size}",
+        )
       }
       io.Error(reason) => io.report(1, "cubes: {reason}")
     }

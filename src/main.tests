@@ -183,3 +183,80 @@ test "a size that can't be graded is refused with the range that can" with scena
   size = each("0", "-1", "9", "30", "31", "10000000000000000000")
   expect_size_refused(each("--size {size} --grade", "--grade -n {size}"), "1 to 8 with --grade")
 }
+
+test "a level is found from the seed on, and 0 follows the largest seed" with scenarios {
+  set_time_limit(120s)
+  (arguments, line) = each(
+    ("-n 4 --seed 20 --level medium", "Size 4, seed 20: medium, forced moves place 24 of 48"),
+    ("-n 7 --seed 972 --level hard", "Size 7, seed 977: hard, forced moves place 48 of 147"),
+    (
+      "-n 8 --seed 18446744073709551615 --level easy",
+      "Size 8, seed 7: easy, forced moves place 192 of 192",
+    ),
+  )
+  with_tool(() => {
+    expect run_command("{arguments} --grade") == CommandResult { stdout: "{line} diamonds\n" }
+  })
+}
+
+fn seed_at_foot(svg: Str) -> u64 {
+  (_, some(rest)) = svg.cut_text(", seed ") else panic("no seed on the sheet")
+  rest.cut(',').0.to_u64() else panic("the seed isn't a number")
+}
+
+test "with a level, the sheets are those of the seed at their foot, but for its name"
+    with scenarios {
+  level = each("easy", "medium", "hard")
+  arguments = each("", "--seed 100")
+  with_tool(() => {
+    made = run_command("-n 3 {arguments} --level {level} --key k.svg")
+    seed = seed_at_foot(made.stdout)
+    (plain, named) = (">Size 3, seed {seed}<", ">Size 3, seed {seed}, {level}<")
+    (puzzle, key) = expected_sheets(3, seed)
+    expect made == CommandResult { stdout: puzzle.replace(plain, named) }
+    expect read_file("k.svg") == key.replace(plain, named)
+    expect run_command("-n 3 --seed {seed} --grade").stdout.contains(": {level},")
+    expect seed < 1_000_000
+  })
+}
+
+test "even the last seed that a fresh search could try is below a million" {
+  options = Options { size: 3, seed: none, out: none, key: none, level: :hard, grade: false }
+  expect choose_seed(options, max_tries) < 1_000_000
+  expect Random.below.calls.map(call => call.args.n) == [999_001]
+}
+
+test "if too many seeds in a row fail, it says so and saves nothing" with scenarios {
+  set_time_limit(120s)
+  expect max_tries == 1000
+  scenarios.run(() => command(5), autostart: false, () => {
+    // Seed 977 is the sixth from 972, and the fifth from 973.
+    write_file("p.svg", "an old puzzle\n")
+    expect run_command("-n 7 --seed 972 --level hard --grade --out p.svg --key k.svg")
+      == CommandResult {
+        exit_code: 1,
+        stderr: "cubes: 5 seeds in a row from 972 made no hard puzzle of size 7\n",
+      }
+
+    expect read_file("p.svg") == "an old puzzle\n" and read_file("k.svg") is none
+    expect seed_at_foot(run_command("-n 7 --seed 973 --level hard").stdout) == 977
+  })
+}
+
+test "a size that has no choice of level is refused with the range that has" with scenarios {
+  size = each("0", "1", "2", "9", "31", "10000000000000000000")
+  options = each("--level easy", "--level=hard --grade")
+  expect_size_refused("--size {size} {options}", "3 to 8 with --level")
+}
+
+test "any other level is refused with those that are allowed" with scenarios {
+  word = each("expert", "Easy", "eas", "1")
+  with_tool(() => {
+    expect run_command("--level {word} --out p.svg") == CommandResult {
+      exit_code: 2,
+      stderr: "cubes: --level has to be one of easy, medium, hard (see --help)\n",
+    }
+
+    expect read_file("p.svg") is none
+  })
+}

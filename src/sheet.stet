@@ -3,6 +3,7 @@ import markup
 import ./grid { Edge, Hexagon, Point }
 import ./picture { Pens, column_width, edge_length, ink, usual_pens }
 import ./puzzle { Puzzle }
+import ./solution { Level }
 
 part proofs/sheet
 
@@ -13,11 +14,11 @@ const margin = 6
 const window_height = 640
 
 // This isn't given the key, so it can't give it away.
-pub fn puzzle_sheet(hexagon: Hexagon, clues: Set<Edge>, seed: u64) -> Text {
+pub fn puzzle_sheet(hexagon: Hexagon, clues: Set<Edge>, seed: u64, level: Level? = none) -> Text {
   pens = pens_for(hexagon)
   grid = picture.grid_lines(hexagon.inner_edges(), pens)
   drawing = [grid, picture.rim(hexagon, pens), bold_edges(hexagon, clues, pens)]
-  page("Diamonds That Become Cubes", hexagon, seed, drawing, """
+  page("Diamonds That Become Cubes", hexagon, seed, level, drawing, """
     <text x="360" y="88">Tile the hexagon with diamonds, each made of two small triangles.</text>
     <text x="360" y="110">Every bold edge must separate two diamonds of different directions.</text>
     <text x="360" y="132">There is only one way. Try it flat, or imagine cubes stacked in a corner.</text>
@@ -31,21 +32,22 @@ pub proof fn order_of_clues_is_hidden(
   one: Set<Edge>,
   other: Set<Edge>,
   seed: u64,
+  level: Level?,
 ) {
   require one == other
-  claim if puzzle_sheet(hexagon, one, seed) returns first {
-    if puzzle_sheet(hexagon, other, seed) returns second { first == second }
+  claim if puzzle_sheet(hexagon, one, seed, level) returns first {
+    if puzzle_sheet(hexagon, other, seed, level) returns second { first == second }
   }
 
   same_edges_are_picked(hexagon.inner_edges(), one, other)
 }
 
-pub fn key_sheet(puzzle: Puzzle, seed: u64) -> Text {
+pub fn key_sheet(puzzle: Puzzle, seed: u64, level: Level? = none) -> Text {
   hexagon = puzzle.key.hexagon
   pens = pens_for(hexagon)
   faces = picture.diamonds(puzzle.key.diamonds.keys(), pens)
   drawing = [faces, picture.rim(hexagon, pens), bold_edges(hexagon, puzzle.clues, pens)]
-  page("Diamonds That Become Cubes: Key", hexagon, seed, drawing, """
+  page("Diamonds That Become Cubes: Key", hexagon, seed, level, drawing, """
     <text x="360" y="88">Shade each direction differently, and a stack of cubes appears.</text>
     <text x="360" y="110">The pale diamonds face up. Every bold edge is a fold between two faces.</text>
     """)
@@ -63,11 +65,20 @@ fn bold_edges(hexagon: Hexagon, clues: Set<Edge>, pens: Pens) -> Html {
   picture.bold_edges(hexagon.inner_edges().filter(edge => clues.has(edge)), pens)
 }
 
-// The drawing is scaled to fill the middle of the page, whatever the hexagon's size.
-fn page(title: Str, hexagon: Hexagon, seed: u64, drawing: [Html], captions: Html) -> Text {
+// The drawing is scaled to fill the middle of the page, whatever the hexagon's size. The foot only
+// has a level if one was asked for.
+fn page(
+  title: Str,
+  hexagon: Hexagon,
+  seed: u64,
+  level: Level?,
+  drawing: [Html],
+  captions: Html,
+) -> Text {
   half_width = hexagon.size * column_width + margin
   half_height = hexagon.size * edge_length + margin
   view = "{-half_width} {-half_height} {2 * half_width} {2 * half_height}"
+  level_note = if level is some(asked) { ", {asked}" } else { "" }
   svg: Html = """
     <svg xmlns="http://www.w3.org/2000/svg" width="180mm" height="240mm" viewBox="0 0 720 960">
     <title>{title}</title>
@@ -75,7 +86,7 @@ fn page(title: Str, hexagon: Hexagon, seed: u64, drawing: [Html], captions: Html
     <g font-family="Helvetica, Arial, sans-serif" font-size="16" text-anchor="middle" fill="{ink}">
     <text x="360" y="52" font-size="30" font-weight="bold">{title}</text>
     {captions}
-    <text x="360" y="946" font-size="12">Size {hexagon.size}, seed {seed}</text>
+    <text x="360" y="946" font-size="12">Size {hexagon.size}, seed {seed}{level_note}</text>
     </g>
     <svg id="hexagon" x="20" y="152" width="680" height="{window_height}" viewBox="{view}">{drawing}</svg>
     </svg>

@@ -1,6 +1,6 @@
 // Solves a puzzle one diamond at a time, as a child could, and so finds its level.
 import ./board { Board }
-import ./grid { Edge, Point, Side }
+import ./grid { Edge, Hexagon, Point, Side }
 import ./puzzle { Puzzle }
 
 // The command solves no puzzle that's larger.
@@ -27,6 +27,18 @@ pub fn Solution.of(puzzle: Puzzle) -> Solution {
 
   forced = steps.find_where(step => step.tried is not none) else steps.size
   Solution { level: level_of(forced, steps.size, puzzle.key.diamonds.size), steps, forced }
+}
+
+// Returns the first seed that makes a puzzle of this level. 0 follows the largest seed.
+pub fn first_seed_of(level: Level, hexagon: Hexagon, start: u64, tries: Size) -> u64? {
+  claim if result is some(seed) { seed -% start < tries }
+
+  for passed in 0..tries {
+    seed = start +% u64(passed)
+    if Solution.of(Puzzle.from_seed(hexagon, seed)).level == level { return seed }
+  }
+
+  none
 }
 
 fn level_of(forced: Int, placed: Int, diamonds: Int) -> Level {

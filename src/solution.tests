@@ -53,3 +53,10 @@ test "of two diamonds that are as near, the higher is taken, and then the one on
   // At size 1, the cube's three faces are as near to the middle, and to each other.
   expect solve(1, 0).steps.map(step => center(step.diamond)) == [(0, -2), (-1, 1), (1, 1)]
 }
+
+test "no seed of the level is passed over" (start: u64) {
+  level = each(Level.easy, Level.medium, Level.hard)
+  levels = List.filled_by(8, passed => solve(3, start +% u64(passed)).level)
+  expect first_seed_of(level, Hexagon { size: 3 }, start, 8)
+    == levels.find(level).map(passed => start +% u64(passed))
+}
