@@ -1,6 +1,7 @@
 // Draws pieces of the grid as SVG. An edge is 60 units long, and the hexagon's center is at (0, 0).
 import markup
 import ./grid { Axis, Edge, Hexagon, Point }
+import ./solution { Step }
 
 pub const edge_length = 60
 
@@ -8,6 +9,8 @@ pub const edge_length = 60
 pub const column_width = 52
 
 pub const ink = "#1d2433"
+
+pub const fonts = "Helvetica, Arial, sans-serif"
 
 // The light comes from above. The shades also differ on a black-and-white printer.
 table shade(direction: Axis) -> Str {
@@ -38,9 +41,11 @@ pub fn Pens.at_least(self, thinnest: Int) -> Pens {
 
 fn units(tenths: Int) -> F64 { F64(tenths) / 10.0 }
 
-fn place(point: Point) -> Text {
-  "{(point.y - point.x) * column_width},{(point.x + point.y) * edge_length / 2}"
-}
+fn across(point: Point) -> Int { (point.y - point.x) * column_width }
+
+fn down(point: Point) -> Int { (point.x + point.y) * edge_length / 2 }
+
+fn place(point: Point) -> Text { "{across(point)},{down(point)}" }
 
 fn polygon(corners: [Point]) -> Text { "M{corners.map(place).join(" ")}Z" }
 
@@ -85,5 +90,35 @@ pub fn diamonds(covered: [Edge], pens: Pens) -> Html {
 
   """
     <g stroke="{ink}" stroke-width="{units(pens.outline)}" stroke-linejoin="round">{paths}</g>
+    """
+}
+
+// Numbers the diamonds from 1. A trial's number has a ring, and its triangle has a dot beyond that.
+//
+// At size 8, this type is just larger than the foot's. Three digits of it fit in the ring, and that
+// fits between bold edges, with little to spare. It's black to show better on the darkest shade.
+pub fn numbers(steps: [Step]) -> Html {
+  half_digit_height = 66  // This is in tenths of a unit, as are the places.
+  var marks = List<Html>()
+  for at, step in steps {
+    (start, end) = (step.diamond.start, step.diamond.end())
+    (x, y) = (5 * (across(start) + across(end)), 5 * (down(start) + down(end)))
+    marks.push("""
+      <text x="{units(x)}" y="{units(y + half_digit_height)}">{at + 1}</text>
+      """)
+
+    // The dot is three fifths of the way from the center to the triangle's far corner.
+    tip = step.diamond.apex(step.tried else continue)
+    (dot_x, dot_y) = (2 * x / 5 + 6 * across(tip), 2 * y / 5 + 6 * down(tip))
+    marks.push("""
+      <circle class="ring" cx="{units(x)}" cy="{units(y)}" r="19.6" fill="none" stroke="black" stroke-width="1.4"/>
+      """)
+    marks.push("""
+      <circle class="dot" cx="{units(dot_x)}" cy="{units(dot_y)}" r="4"/>
+      """)
+  }
+
+  """
+    <g font-family="{fonts}" font-size="18.3" text-anchor="middle" fill="black">{marks}</g>
     """
 }

@@ -1,9 +1,9 @@
-// Lays out the two pages. Each is 180 by 240 mm, which fits both A4 and Letter paper.
+// Lays out the three pages. Each is 180 by 240 mm, which fits both A4 and Letter paper.
 import markup
 import ./grid { Edge, Hexagon, Point }
-import ./picture { Pens, column_width, edge_length, ink, usual_pens }
+import ./picture { Pens, column_width, edge_length, fonts, ink, usual_pens }
 import ./puzzle { Puzzle }
-import ./solution { Level }
+import ./solution { Level, Solution, max_solved_size }
 
 part proofs/sheet
 
@@ -53,6 +53,41 @@ pub fn key_sheet(puzzle: Puzzle, seed: u64, level: Level? = none) -> Text {
     """)
 }
 
+// This is the key again, with its diamonds numbered in the order of solving.
+pub fn steps_sheet(puzzle: Puzzle, seed: u64, level: Level? = none) -> Text {
+  require puzzle.key.hexagon.size <= max_solved_size  // Any larger, and the numbers are too small.
+
+  hexagon = puzzle.key.hexagon
+  solution = Solution.of(puzzle)
+  pens = pens_for(hexagon)
+  drawing = [
+    picture.diamonds(puzzle.key.diamonds.keys(), pens),
+    picture.numbers(solution.steps),
+    picture.rim(hexagon, pens),
+    bold_edges(hexagon, puzzle.clues, pens),
+  ]
+
+  ending = if solution.level is :expert {
+    "The numbers stop before the end, because neither move is left."
+  } else {
+    "The two moves below are all that you need."
+  }
+
+  page("Diamonds That Become Cubes: Steps", hexagon, seed, level, drawing, """
+    <text x="360" y="88">Level: {solution.level}. Start at 1, and place the diamonds in order.</text>
+    <text x="360" y="110">Each one follows from the bold edges and the diamonds before it.</text>
+    <text x="360" y="132">{ending}</text>
+    <g font-size="14">
+    <text x="360" y="814">A diamond fits if both of its triangles are empty, it covers no bold edge,</text>
+    <text x="360" y="832">and it does not meet a diamond of the same direction across a bold edge.</text>
+    <text x="360" y="856">A plain number is a forced move: no other diamond fits on one of its triangles.</text>
+    <text x="360" y="880">A ringed number is a trial: try each diamond that fits on the triangle with the dot,</text>
+    <text x="360" y="898">and go on with forced moves. All but one lead to an empty triangle where none fits.</text>
+    <text x="360" y="916">Rub out your tries, and place just that one diamond.</text>
+    </g>
+    """)
+}
+
 // Lines shrink with the drawing, but none may come out thinner than 0.15 mm, or it wouldn't print.
 fn pens_for(hexagon: Hexagon) -> Pens {
   thinnest_on_page = 6  // This is 0.15 mm, in tenths of the page's unit.
@@ -83,7 +118,7 @@ fn page(
     <svg xmlns="http://www.w3.org/2000/svg" width="180mm" height="240mm" viewBox="0 0 720 960">
     <title>{title}</title>
     <rect width="720" height="960" fill="white"/>
-    <g font-family="Helvetica, Arial, sans-serif" font-size="16" text-anchor="middle" fill="{ink}">
+    <g font-family="{fonts}" font-size="16" text-anchor="middle" fill="{ink}">
     <text x="360" y="52" font-size="30" font-weight="bold">{title}</text>
     {captions}
     <text x="360" y="946" font-size="12">Size {hexagon.size}, seed {seed}{level_note}</text>

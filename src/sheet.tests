@@ -1,5 +1,6 @@
 // These tests read the shapes back from the SVG, and judge them as a solver with the paper would.
 import ./flat_model { Shape, direction, expect_sound_puzzle, includes, separates, triangles }
+import ./move_model { Move, expect_worked_solution }
 import ./svg_reader { Area, Mark, marks }
 
 // Returns the paths of one class in the hexagon.
@@ -137,4 +138,80 @@ test "bold edges are written as the grid writes them, and in its order" (seed: u
   as_in_grid = paths(puzzle, "grid")[0].outlines().filter(line => bold.has(line.sorted()))
   expect paths(puzzle, "bold")[0].outlines() == as_in_grid
   expect paths(key, "bold")[0].outlines() == as_in_grid
+}
+
+fn steps(size: Int, seed: u64) -> Text {
+  steps_sheet(Puzzle.from_seed(Hexagon { size }, seed), seed)
+}
+
+// Returns the one shape that a mark is in.
+fn shape_around(mark: Mark, outlines: [Shape]) -> Shape {
+  [around] = outlines.filter(corners => mark.depth_in(corners) > 0.0) else panic("not one shape")
+  around.sorted()
+}
+
+// Reads the moves from where the numbers, the rings and the dots are.
+fn moves_shown(svg: Str, size: Int) -> List<Move> {
+  drawing = marks(svg).filter(mark => mark.is_in_hexagon())
+  diamonds = paths(svg, "diamonds").flat_map(path => path.outlines())
+  circles = drawing.filter(mark => mark.element == "circle")
+  rings =
+    circles.filter(mark => mark.get("fill") == "none").map(ring => shape_around(ring, diamonds))
+  dots = circles
+    .filter(mark => mark.get("fill") != "none")
+    .map(dot => shape_around(dot, triangles(size)))
+
+  var moves = List<Move>()
+  for at, number in drawing.filter(mark => mark.element == "text") {
+    expect number.words == "{at + 1}"
+    diamond = shape_around(number, diamonds)
+    tried = dots.first_where(triangle => includes(diamond, triangle))
+    expect rings.has(diamond) == (tried is not none)
+    moves.push(Move { diamond, tried })
+  }
+
+  expect circles.size == 2 * moves.count(move => move.tried is not none)
+  moves
+}
+
+test "each printed number follows from the printed bold edges, by the move that's shown" {
+  set_time_limit(120s)
+  (size, seed) = each((1, 0), (2, 112), (3, 1), (4, 7), (4, 20), (5, 21), (7, 972), (8, 117))
+  svg = steps(size, u64(seed))
+  expect_worked_solution(size, shapes(svg, "bold"), moves_shown(svg, size))
+
+  // Without its numbers, the drawing is the key's.
+  (_, key) = sheets(size, u64(seed))
+  for class in ["diamonds", "rim", "bold"] { expect paths(svg, class) == paths(key, class) }
+}
+
+test "the first ring comes after the forced moves, and an expert puzzle's numbers stop early" {
+  (size, seed, last, first_ringed) =
+    each((4, 7, 48, none), (4, 20, 48, some(25)), (7, 972, 87, some(74)))
+  moves = moves_shown(steps(size, u64(seed)), size)
+  expect moves.size == last
+  expect moves.find_where(move => move.tried is not none).map(at => at + 1) == first_ringed
+}
+
+test "the steps name the level, explain both moves, and say if the numbers stop" {
+  enough = "The two moves below are all that you need."
+  (size, seed, level, ending) = each(
+    (4, 7, "easy", enough),
+    (4, 20, "medium", enough),
+    (5, 21, "hard", enough),
+    (7, 972, "expert", "The numbers stop before the end, because neither move is left."),
+  )
+  expect lines_of_text(steps(size, u64(seed))).filter(line => line.to_int() is none) == [
+    "Diamonds That Become Cubes: Steps",
+    "Level: {level}. Start at 1, and place the diamonds in order.",
+    "Each one follows from the bold edges and the diamonds before it.",
+    ending,
+    "A diamond fits if both of its triangles are empty, it covers no bold edge,",
+    "and it does not meet a diamond of the same direction across a bold edge.",
+    "A plain number is a forced move: no other diamond fits on one of its triangles.",
+    "A ringed number is a trial: try each diamond that fits on the triangle with the dot,",
+    "and go on with forced moves. All but one lead to an empty triangle where none fits.",
+    "Rub out your tries, and place just that one diamond.",
+    "Size {size}, seed {seed}",
+  ]
 }

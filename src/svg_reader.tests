@@ -16,17 +16,18 @@ pub data Setting {
   window: Area = Area { left: 0.0, top: 0.0, right: 0.0, bottom: 0.0 },
 }
 
-// A path, a rectangle or a line of text.
+// A path, a rectangle, a circle or a line of text.
 pub data Mark { element: Text, setting: Setting, words: Text = "" }
 
 table known_attributes(element: Str) -> Str {
-  "svg"   => "xmlns id x y width height viewbox"
-  "g"     => "transform fill stroke stroke-width stroke-linejoin font-family font-size text-anchor"
-  "path"  => "class d fill stroke stroke-width stroke-linecap"
-  "rect"  => "width height fill"
-  "text"  => "x y font-size font-weight"
-  "title" => ""
-  else    => panic("the reader doesn't know this element")
+  "svg"    => "xmlns id x y width height viewbox"
+  "g"      => "transform fill stroke stroke-width stroke-linejoin font-family font-size text-anchor"
+  "path"   => "class d fill stroke stroke-width stroke-linecap"
+  "rect"   => "width height fill"
+  "circle" => "class cx cy r fill stroke stroke-width"
+  "text"   => "x y font-size font-weight"
+  "title"  => ""
+  else     => panic("the reader doesn't know this element")
 }
 
 pub fn marks(svg: Str) -> List<Mark> {
@@ -133,6 +134,34 @@ pub fn Mark.line_width(self) -> F64 {
   if @get("stroke") is "" | "none" { 0.0 } else { @setting.number("stroke-width") * @setting.scale }
 }
 
+// Returns how far a mark's center is inside a shape of the same drawing, on the page. It's negative
+// if it's outside. The corners have to go around the shape.
+pub fn Mark.depth_in(self, corners: [Dot]) -> F64 {
+  area = if @element == "text" { @digits_area() } else { @area() }
+  Setting { x, y, scale, .. } = @setting
+  places = corners.map(dot => (x + F64(dot.0 * 52) * scale, y + F64(dot.1 * 30) * scale))
+  var depth = F64.infinity()
+  for at, from in places {
+    (to, other) = (places[(at + 1) % places.size], places[(at + 2) % places.size])
+    here = offset(from, to, (area.center_x(), area.center_y()))
+    depth = min(depth, if offset(from, to, other) > 0.0 { here } else { -here })
+  }
+
+  depth
+}
+
+// Returns a place's distance from a line, with a sign for which side it's on.
+fn offset(from: (F64, F64), to: (F64, F64), place: (F64, F64)) -> F64 {
+  (across, down) = (to.0 - from.0, to.1 - from.1)
+  (across * (place.1 - from.1) - down * (place.0 - from.0)) / across.hypot(down)
+}
+
+// Digits stand on the baseline, and are under three quarters as tall as their type.
+pub fn Mark.digits_area(self) -> Area {
+  (area, em) = (@area(), @setting.number("font-size") * @setting.scale)
+  Area { ..area, top: area.top + em / 4.0, bottom: area.bottom - em / 4.0 }
+}
+
 // Returns the part of the page that the mark takes up. For text it's a generous guess.
 pub fn Mark.area(self) -> Area {
   Setting { x, y, scale, .. } = @setting
@@ -152,6 +181,17 @@ pub fn Mark.area(self) -> Area {
   if @element == "rect" {
     (width, height) = (@setting.number("width") * scale, @setting.number("height") * scale)
     return Area { left: x, top: y, right: x + width, bottom: y + height }
+  }
+
+  if @element == "circle" {
+    (across, down) = (x + @setting.number("cx") * scale, y + @setting.number("cy") * scale)
+    reach = @setting.number("r") * scale + @line_width() / 2.0
+    return Area {
+      left: across - reach,
+      top: down - reach,
+      right: across + reach,
+      bottom: down + reach,
+    }
   }
 
   dots = @outlines().flat_map(corners => corners)
