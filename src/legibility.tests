@@ -3,6 +3,7 @@ import colors
 import ./grid { Hexagon, max_size }
 import ./puzzle { Puzzle }
 import ./sheet
+import ./solution { Level, first_seed_of, max_solved_size }
 import ./svg_reader { Area, Mark, marks }
 
 const page = Area { left: 0.0, top: 0.0, right: 720.0, bottom: 960.0 }
@@ -24,8 +25,83 @@ test "so can a puzzle with its bold edges anywhere, as another seed might put th
   expect_legible(svg, hexagon.size)
 }
 
-fn expect_legible(svg: Str, size: Int) {
+test "so can the steps, at every size that has them" {
+  set_time_limit(120s)
+  hexagon = Hexagon { size: each(1..=max_solved_size) }
+  seed = first_seed_of(:hard, hexagon, 0, 200) else 0
+  expect_legible_steps(sheet.steps_sheet(Puzzle.from_seed(hexagon, seed), seed), hexagon.size)
+}
+
+test "so can an expert puzzle's steps, and those with the longest foot" {
+  (size, seed, level) = each<(Int, u64, Level?)>((7, 972, none), (8, u64.max_value(), :medium))
+  expect_legible_steps(
+    sheet.steps_sheet(Puzzle.from_seed(Hexagon { size }, seed), seed, level),
+    size,
+  )
+}
+
+fn is_numbering(mark: Mark) -> Bool { mark.is_in_hexagon() and mark.element != "path" }
+
+fn expect_legible_steps(svg: Str, size: Int) {
   all = marks(svg)
+  expect_legible_marks(svg, all.filter(mark => not is_numbering(mark)), size)
+  expect_clear_numbering(all)
+}
+
+// Each number, ring and dot is dark on its diamond. It would keep clear of the sides even if they
+// were all bold, and any number would keep clear of a ring, wherever another seed might put one.
+fn expect_clear_numbering(all: [Mark]) {
+  foot = all.first_where(mark => mark.words.starts_with("Size ")) else panic("no foot")
+  bold = of_class(all, "bold")[0].line_width()
+  rings = of_class(all, "ring")
+  for at, mark in all {
+    if not is_numbering(mark) { continue }
+
+    // It's painted after its diamond, and nothing but lines is painted after it.
+    depths = of_class(all[..at], "diamonds").map(path => {
+      (
+        path.outlines().map(corners => mark.depth_in(corners)).max() else 0.0,
+        lightness(path.get("fill")),
+      )
+    })
+
+    [(depth, shade)] = depths.filter(found => found.0 > 0.0) else panic("not on one shade")
+    expect of_class(all[at..], "diamonds").is_empty()
+    expect shade - lightness(mark.get(if rings.has(mark) { "stroke" } else { "fill" })) >= 0.5
+    expect depth > reach(mark) + bold / 2.0
+
+    if mark.element == "text" {
+      expect mark.area().height() >= foot.area().height()
+      expect rings.all(ring => reach(mark) < reach(ring) - ring.line_width())
+    } else if rings.has(mark) {
+      expect 0.15 * units_per_mm <= mark.line_width() <= bold / 3.0
+
+      // Its own number is near enough to its center not to touch it.
+      [number] = all.filter(
+        other => other.element == "text" and distance(mark, other) < reach(mark)
+      ) else panic("not one number in a ring")
+      expect distance(mark, number) + reach(number) < reach(mark) - mark.line_width()
+    } else {
+      expect mark.area().width() >= units_per_mm
+      expect rings.all(ring => distance(mark, ring) > reach(mark) + reach(ring))
+    }
+  }
+}
+
+// Returns the radius of a circle around all of a number, a ring or a dot.
+fn reach(mark: Mark) -> F64 {
+  area = mark.ink_area()
+  (if mark.element == "text" { area.width().hypot(area.height()) } else { area.width() }) / 2.0
+}
+
+fn distance(one: Mark, other: Mark) -> F64 {
+  (a, b) = (one.ink_area(), other.ink_area())
+  (a.center_x() - b.center_x()).hypot(a.center_y() - b.center_y())
+}
+
+fn expect_legible(svg: Str, size: Int) { expect_legible_marks(svg, marks(svg), size) }
+
+fn expect_legible_marks(svg: Str, all: [Mark], size: Int) {
   expect_white_page(svg, all[0])
   expect_whole_hexagon(all, size)
   expect_nothing_cropped(all)

@@ -137,7 +137,7 @@ pub fn Mark.line_width(self) -> F64 {
 // Returns how far a mark's center is inside a shape of the same drawing, on the page. It's negative
 // if it's outside. The corners have to go around the shape.
 pub fn Mark.depth_in(self, corners: [Dot]) -> F64 {
-  area = if @element == "text" { @digits_area() } else { @area() }
+  area = @ink_area()
   Setting { x, y, scale, .. } = @setting
   places = corners.map(dot => (x + F64(dot.0 * 52) * scale, y + F64(dot.1 * 30) * scale))
   var depth = F64.infinity()
@@ -156,8 +156,11 @@ fn offset(from: (F64, F64), to: (F64, F64), place: (F64, F64)) -> F64 {
   (across * (place.1 - from.1) - down * (place.0 - from.0)) / across.hypot(down)
 }
 
-// Digits stand on the baseline, and are under three quarters as tall as their type.
-pub fn Mark.digits_area(self) -> Area {
+// This is closer than `area` for a number. Digits stand on the baseline, and are under three
+// quarters as tall as their type.
+pub fn Mark.ink_area(self) -> Area {
+  if @element != "text" { return @area() }
+
   (area, em) = (@area(), @setting.number("font-size") * @setting.scale)
   Area { ..area, top: area.top + em / 4.0, bottom: area.bottom - em / 4.0 }
 }
