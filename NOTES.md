@@ -55,7 +55,8 @@ In rules 10 and 11:
 - `--grade` prints its line in place of the puzzle, and sheets with named files are still saved. The
   count is of the diamonds that are placed before any trial.
 - Each step is a forced move if there is one, and otherwise a trial, whose number is ringed, with a
-  dot in the triangle that was tried. If either of its triangles would do, the dot is in the left.
+  dot in the triangle that was tried. If both of its triangles would do, the dot is in the one that
+  points left.
 - Where there's a choice, a step places the diamond whose centre is nearest to the last one's, or at
   first to the hexagon's. Of two that are as near, it takes the higher, and then the one on the left.
 - For an expert puzzle, the numbers stop when neither move is left, and the sheet says so. The rest

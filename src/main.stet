@@ -1,4 +1,4 @@
-// cubes [--size N] [--seed N] [--out FILE] [--key FILE] [--level LEVEL] [--grade]
+// cubes [--size N] [--seed N] [--out FILE] [--key FILE] [--steps FILE] [--level LEVEL] [--grade]
 import cli
 import io
 import system
@@ -29,6 +29,7 @@ data Options {
   seed: u64?,            // make an old puzzle again; give --size too, as both are at its foot
   out: cli.File?,        // save the puzzle's SVG here, instead of printing it
   key: cli.File?,        // also save the shaded answer's SVG here
+  steps: cli.File?,      // also save a worked solution's SVG here; for sizes 1 to 8
   level: Choice?,        // make the first puzzle of this level, from the seed on; for sizes 3 to 8
   grade: Bool,           // print the puzzle's level instead of the puzzle; for sizes 1 to 8
 }
@@ -41,6 +42,7 @@ Options is cli.Cli {
 table Output | unwritten: Literal {
   puzzle     | "the puzzle wasn't saved"
   key        | "the key wasn't saved"
+  steps      | "the steps weren't saved"
   grade      | "the grade wasn't printed"
 }
 
@@ -48,6 +50,7 @@ fn Options.asks_for(self, output: Output) -> Bool {
   match output {
     :puzzle => @out is not none or not @grade
     :key => @key is not none
+    :steps => @steps is not none
     :grade => @grade
   }
 }
@@ -57,6 +60,7 @@ fn Options.path(self, output: Output) -> Path? {
   match output {
     :puzzle => @out?.path()
     :key => @key?.path()
+    :steps => @steps?.path()
     :grade => none
   }
 }
@@ -65,6 +69,7 @@ fn Options.place_name(self, output: Output) -> Literal {
   match output {
     :puzzle if @out is not none => "--out"
     :key => "--key"
+    :steps => "--steps"
     :puzzle | :grade => "standard output"
   }
 }
@@ -120,8 +125,15 @@ fn run(options: Options, tries: Tries) {
       and any Puzzle.from_seed(_, from) returned made { foot == from and identical(shown, made) }
   }
 
-  // The key is only drawn if it's asked for.
+  claim before sheet.steps_sheet(shown, foot, level) {
+    level == options.level?.level
+      and choose_seed returned foot
+      and any Puzzle.from_seed(_, from) returned made { foot == from and identical(shown, made) }
+  }
+
+  // The key and the steps are only drawn if they're asked for.
   claim if options.key is none { sheet.key_sheet never called }
+  claim if options.steps is none { sheet.steps_sheet never called }
 
   hexagon = Hexagon { size: options.size }
   seed = choose_seed(options, tries)
@@ -141,6 +153,7 @@ fn run(options: Options, tries: Tries) {
     text = match output {
       :puzzle => sheet.puzzle_sheet(hexagon, puzzle.clues, seed, level)
       :key => sheet.key_sheet(puzzle, seed, level)
+      :steps => sheet.steps_sheet(puzzle, seed, level)
       :grade => grade_line(puzzle, seed)
     }
 
@@ -156,7 +169,7 @@ fn grade_line(puzzle: Puzzle, seed: u64) -> Text {
 
 table Sizes | least: Int | most: Int       | when: Literal {
   plain     | 1          | max_size        | ""
-  solved    | 1          | max_solved_size | " with --grade"
+  solved    | 1          | max_solved_size | " with --grade or --steps"
   chosen    | 3          | max_solved_size | " with --level"
 }
 
@@ -174,10 +187,10 @@ fn read_options() -> Options {
 
     // The size is outside its type, or too long for an Int. std/cli then gives no Options, but the
     // range to report still depends on them.
-    fail Sizes.allowed(is_given("--level"), is_given("--grade")).refusal()
+    fail Sizes.allowed(is_given("--level"), is_given("--grade") or is_given("--steps")).refusal()
   }
 
-  sizes = Sizes.allowed(options.level is not none, options.grade)
+  sizes = Sizes.allowed(options.level is not none, options.grade or options.steps is not none)
   if not (sizes.least <= options.size <= sizes.most) { fail sizes.refusal() }
   options
 }

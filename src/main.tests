@@ -82,7 +82,7 @@ fn expect_size_refused(size_option: Str, range: Str = "1 to 30") {
   refusal = CommandResult { exit_code: 2, stderr: "cubes: --size must be {range} (see --help)\n" }
   with_tool(() => {
     expect run_command("{size_option} --seed 7 --key k.svg") == refusal
-    expect read_file("k.svg") is none
+    expect read_file("k.svg") is none and read_file("s.svg") is none
 
     write_file("p.svg", "an old puzzle\n")
     write_file("k.svg", "an old key\n")
@@ -179,9 +179,13 @@ test "no grade is printed after a failure" with scenarios {
   })
 }
 
-test "a size that can't be graded is refused with the range that can" with scenarios {
+test "a size that can't be solved is refused with the range that can" with scenarios {
   size = each("0", "-1", "9", "30", "31", "10000000000000000000")
-  expect_size_refused(each("--size {size} --grade", "--grade -n {size}"), "1 to 8 with --grade")
+  option = each("--grade", "--steps s.svg", "--steps=s.svg")
+  expect_size_refused(
+    each("--size {size} {option}", "{option} -n {size}"),
+    "1 to 8 with --grade or --steps",
+  )
 }
 
 test "a level is found from the seed on, and 0 follows the largest seed" with scenarios {
@@ -221,7 +225,16 @@ test "with a level, the sheets are those of the seed at their foot, but for its 
 }
 
 test "even the last seed that a fresh search could try is below a million" {
-  options = Options { size: 3, seed: none, out: none, key: none, level: :hard, grade: false }
+  options = Options {
+    size: 3,
+    seed: none,
+    out: none,
+    key: none,
+    steps: none,
+    level: :hard,
+    grade: false,
+  }
+
   expect choose_seed(options, max_tries) < 1_000_000
   expect Random.below.calls.map(call => call.args.n) == [999_001]
 }
@@ -245,7 +258,7 @@ test "if too many seeds in a row fail, it says so and saves nothing" with scenar
 
 test "a size that has no choice of level is refused with the range that has" with scenarios {
   size = each("0", "1", "2", "9", "31", "10000000000000000000")
-  options = each("--level easy", "--level=hard --grade")
+  options = each("--level easy", "--level=hard --grade", "--steps s.svg --level easy")
   expect_size_refused("--size {size} {options}", "3 to 8 with --level")
 }
 
@@ -258,5 +271,76 @@ test "any other level is refused with those that are allowed" with scenarios {
     }
 
     expect read_file("p.svg") is none
+  })
+}
+
+fn expected_steps(size: Int, seed: u64) -> Text {
+  sheet.steps_sheet(Puzzle.from_seed(Hexagon { size }, seed), seed)
+}
+
+test "the steps are saved beside a printed puzzle or a grade" with scenarios {
+  (size, seed, grade) = each(
+    (4, u64(7), "easy, forced moves place 48 of 48"),
+    (7, u64(972), "expert, forced moves place 73 of 147"),
+  )
+  with_tool(() => {
+    expect run_command("--size {size} --seed {seed} --steps a.svg")
+      == CommandResult { stdout: expected_sheets(size, seed).0 }
+    expect run_command("--size {size} --seed {seed} --grade --steps s.svg")
+      == CommandResult { stdout: "Size {size}, seed {seed}: {grade} diamonds\n" }
+    for name in ["a.svg", "s.svg"] { expect read_file(name) == expected_steps(size, seed) }
+  })
+}
+
+test "all three options combine, and each sheet's foot has the level" with scenarios {
+  (puzzle, key) = expected_sheets(4, 20)
+  files = "--out p.svg --key k.svg --steps s.svg"
+  with_tool(() => {
+    expect run_command("--size 4 --seed 20 --level medium --grade {files}")
+      == CommandResult { stdout: "Size 4, seed 20: medium, forced moves place 24 of 48 diamonds\n" }
+    for (name, usual) in [("p.svg", puzzle), ("k.svg", key), ("s.svg", expected_steps(4, 20))] {
+      expect read_file(name) == usual.replace(">Size 4, seed 20<", ">Size 4, seed 20, medium<")
+    }
+  })
+}
+
+test "old sheets stay if the size is too large for steps" with scenarios {
+  with_tool(() => {
+    write_file("p.svg", "an old puzzle\n")
+    write_file("s.svg", "old steps\n")
+    expect run_command("--size 9 --seed 7 --out p.svg --steps s.svg") == CommandResult {
+      exit_code: 2,
+      stderr: "cubes: --size must be 1 to 8 with --grade or --steps (see --help)\n",
+    }
+
+    expect read_file("p.svg") == "an old puzzle\n" and read_file("s.svg") == "old steps\n"
+  })
+}
+
+test "the steps never replace the puzzle or the key, and no grade follows" with scenarios {
+  (puzzle, key) = expected_sheets(4, 7)
+  (file, earlier) = each(("p.svg", "--out"), ("a.svg", "--key"))
+  with_tool(() => {
+    expect run_command("--size 4 --seed 7 --grade --out p.svg --key a.svg --steps {file}")
+      == CommandResult {
+        exit_code: 2,
+        stderr: "cubes: --steps is the same file as {earlier}, so the steps weren't saved\n",
+      }
+
+    expect read_file("p.svg") == puzzle and read_file("a.svg") == key
+  })
+}
+
+test "a failure keeps what came before it, and stops the rest" with scenarios {
+  (files, exit_code, saved) = each(
+    ("--out no/p --key k --steps s", 1, ""),
+    ("--out p --key no/k --steps s", 1, "p"),
+    ("--out p --key p --steps s", 2, "p"),
+    ("--out p --key k --steps no/s", 1, "p k"),
+  )
+  with_tool(() => {
+    result = run_command("--seed 7 --grade {files}")
+    expect result.exit_code == u8(exit_code) and result.stdout.is_empty()
+    expect ["p", "k", "s"].filter(name => read_file(name) is not none).join(" ") == saved
   })
 }

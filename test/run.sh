@@ -48,3 +48,8 @@ test "$(grep -o 'class="diamonds" d="[^"]*"' large-key.svg | tr -cd Z | wc -c)" 
 # Its bold edges are the ones that this seed has always made.
 bold=$(grep 'id="hexagon"' large.svg | grep -o 'class="bold" d="[^"]*"' | cksum)
 test "$bold" = "2623430846 8489"
+
+# The largest puzzle that's solved has a number in each of its 3 * 8 * 8 diamonds.
+"$PROGRAM" --size 8 --seed 18446744073709551615 --level easy --grade --steps steps.svg > grade
+test "$(cat grade)" = "Size 8, seed 7: easy, forced moves place 192 of 192 diamonds"
+test "$(grep 'id="hexagon"' steps.svg | grep -o '<text' | wc -l)" -eq 192
