@@ -1,7 +1,12 @@
 // Solves a puzzle one diamond at a time, as a child could, and so finds its level.
 import ./board { Board }
 import ./grid { Edge, Hexagon, Point, Side }
+import ./moves { Position }
+import ./proofs/runs { same_end, steps_are_in_key }
 import ./puzzle { Puzzle }
+import ./rules { as_spec }
+
+part proofs/solution
 
 // The command solves no puzzle that's larger.
 pub const max_solved_size = 8
@@ -18,15 +23,70 @@ pub type Solution {
   pub readonly level: Level,
 }
 
+pub spec fn blank(puzzle: Puzzle) -> Position {
+  Position.blank(puzzle.key.hexagon, as_spec(puzzle.clues))
+}
+
 pub fn Solution.of(puzzle: Puzzle) -> Solution {
+  // Each step follows from those before it, and they go on until no move is left.
+  claim blank(puzzle).is_all_moves(result.steps)
+  claim are_trials_needed(blank(puzzle), result.steps)
+  claim 0 <= result.forced <= result.steps.size
+    and blank(puzzle).is_all_forced_moves(result.steps[..result.forced])
+  claim result.level == blank(puzzle).level_by(result.steps[..result.forced], result.steps)
+  claim (result.level is :expert) == not blank(puzzle).after_all(result.steps).is_finished()
+
   var board = Board.new(puzzle.key.hexagon, puzzle.clues), steps = List<Step>()
-  while next_step(board, steps) is some(step) {
+  loop {
+    invariant identical(board.position, blank(puzzle).after_all(steps))
+    invariant blank(puzzle).allows_all(steps) and are_trials_needed(blank(puzzle), steps)
+
+    step = next_step(board, steps) else break
+    proof one_more_step(blank(puzzle), steps, step)
     board.place(step.diamond)
     steps.push(step)
   }
 
   forced = steps.find_where(step => step.tried is not none) else steps.size
-  Solution { level: level_of(forced, steps.size, puzzle.key.diamonds.size), steps, forced }
+  proof first_trial_ends_forced_moves(blank(puzzle), steps, forced)
+  Solution { level: level_of(forced, steps.size, board.is_finished()), steps, forced }
+}
+
+// A step is only a trial if no move is forced.
+spec fn are_trials_needed(start: Position, steps: [Step]) -> Bool {
+  every at in 0..steps.size {
+    steps[at].tried is none or not start.after_all(steps[..at]).has_forced_move()
+  }
+}
+
+// The level and the count are those that any solver would find, whatever order its moves are in.
+pub proof fn order_of_moves_is_ignored(puzzle: Puzzle, forced: [Step], both: [Step]) {
+  require blank(puzzle).is_all_forced_moves(forced), blank(puzzle).is_all_moves(both)
+  claim if Solution.of(puzzle) returns solution {
+    solution.level == blank(puzzle).level_by(forced, both)
+      and solution.forced == forced.size
+      and solution.steps.size == both.size
+  }
+
+  if Solution.of(puzzle) returns solution {
+    same_end(blank(puzzle), as_spec(puzzle.key.diamonds), forced, solution.steps[..solution.forced])
+    same_end(blank(puzzle), as_spec(puzzle.key.diamonds), both, solution.steps)
+  }
+}
+
+// A child who follows the numbers never places a wrong diamond, or the same one twice. Unless the
+// puzzle is expert, they lead to the whole key.
+pub proof fn steps_lead_to_the_key(puzzle: Puzzle) {
+  claim if Solution.of(puzzle) returns solution {
+    placed = blank(puzzle).after_all(solution.steps).placed
+    as_spec(puzzle.key.diamonds).has_all(placed)
+      and placed.size() == solution.steps.size
+      and (placed == as_spec(puzzle.key.diamonds)) == (solution.level is not :expert)
+  }
+
+  if Solution.of(puzzle) returns solution {
+    steps_are_in_key(blank(puzzle), as_spec(puzzle.key.diamonds), solution.steps)
+  }
 }
 
 // Returns the first seed that makes a puzzle of this level. 0 follows the largest seed.
@@ -41,22 +101,50 @@ pub fn first_seed_of(level: Level, hexagon: Hexagon, start: u64, tries: Size) ->
   none
 }
 
-fn level_of(forced: Int, placed: Int, diamonds: Int) -> Level {
-  if forced == diamonds { return :easy }
-  if placed < diamonds { return :expert }
-  if 2 * forced >= diamonds { :medium } else { :hard }
+fn level_of(forced: Int, steps: Int, is_finished: Bool) -> Level {
+  if not is_finished { return :expert }
+  if forced == steps { return :easy }
+  if 2 * forced >= steps { :medium } else { :hard }
 }
 
 // Takes the nearest forced move, or if there's none, the nearest trial. The first step is the one
 // nearest to the middle of the hexagon.
 fn next_step(board: Board, earlier: [Step]) -> Step? {
+  claim if result is some(step) {
+    board.position.allows(step)
+      and board.open.has(step.diamond)
+      and (step.tried is none) == board.position.has_forced_move()
+  }
+
+  claim if result is none { not board.position.has_move() }
+
   from = earlier.last().map(step => center(step.diamond)) else (0, 0)
   forced = board.open.keys().filter(diamond => board.is_forced(diamond))
   if forced.min_by(diamond => nearness(diamond, from)) is some(diamond) {
     return Step { diamond, tried: none }
   }
 
-  for diamond in board.open.keys().sorted_by(diamond => nearness(diamond, from)) {
+  prove every diamond: Edge { not board.position.is_forced(diamond) } by {
+    prove not forced.has(diamond), not board.is_forced(diamond)
+  }
+
+  nearest_trial(board, from)
+}
+
+fn nearest_trial(board: Board, from: (Int, Int)) -> Step? {
+  claim if result is some(step) {
+    step.tried is not none and board.position.allows(step) and board.open.has(step.diamond)
+  }
+
+  claim if result is none {
+    every diamond: Edge { not board.position.has_trial_for(diamond) }
+  }
+
+  diamonds = board.open.keys().sorted_by(diamond => nearness(diamond, from))
+  prove every diamond: Edge { diamonds.has(diamond) == board.open.has(diamond) }
+  for at, diamond in diamonds {
+    invariant every passed in diamonds[..at] { not board.position.has_trial_for(passed) }
+
     if board.trial_for(diamond) is some(side) { return Step { diamond, tried: side } }
   }
 

@@ -41,12 +41,12 @@ test "a puzzle is medium if forced moves place just half of it, and hard if they
 }
 
 test level_of {
-  48, 48, 48 => :easy
-  47, 48, 48 => :medium
-  38, 75, 75 => :medium
-  0, 27, 27  => :hard
-  47, 47, 48 => :expert
-  0, 0, 48   => :expert
+  48, 48, true  => :easy
+  47, 48, true  => :medium
+  38, 75, true  => :medium
+  0, 27, true   => :hard
+  47, 47, false => :expert
+  0, 0, false   => :expert
 }
 
 test "of two diamonds that are as near, the higher is taken, and then the one on the left" {
