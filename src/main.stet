@@ -5,7 +5,7 @@ import system
 import ./grid { Hexagon, SideLength, max_size }
 import ./puzzle { Puzzle }
 import ./sheet
-import ./solution { Level, Solution, first_seed_of, max_solved_size }
+import ./solution { Level, Solution, first_seed_of, level_at, max_solved_size }
 
 // A fresh seed is short, so that it's easy to copy from a printed sheet.
 const fresh_seeds = 1_000_000
@@ -93,6 +93,9 @@ type LevelNotFound { level: Level, start: u64 }
 
 fn choose_seed(options: Options, tries: Tries) -> u64 {
   claim if succeeds and options.seed is none { result < 1_000_000 }
+  claim if succeeds and options.level is some(choice) {
+    if level_at(Hexagon { size: options.size }, result) returns found { found == choice.level }
+  }
 
   choice = options.level else return options.seed else u64(Random.below(fresh_seeds))
 

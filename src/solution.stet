@@ -91,14 +91,24 @@ pub proof fn steps_lead_to_the_key(puzzle: Puzzle) {
 
 // Returns the first seed that makes a puzzle of this level. 0 follows the largest seed.
 pub fn first_seed_of(level: Level, hexagon: Hexagon, start: u64, tries: Size) -> u64? {
-  claim if result is some(seed) { seed -% start < tries }
+  claim if result is some(seed) {
+    seed -% start < tries and if level_at(hexagon, seed) returns found { found == level }
+  }
+
+  claim every passed in 0..(if result is some(seed) { Int(seed -% start) } else { tries }) {
+    if level_at(hexagon, start +% u64(passed)) returns found { found != level }
+  }
 
   for passed in 0..tries {
     seed = start +% u64(passed)
-    if Solution.of(Puzzle.from_seed(hexagon, seed)).level == level { return seed }
+    if level_at(hexagon, seed) == level { return seed }
   }
 
   none
+}
+
+pub fn level_at(hexagon: Hexagon, seed: u64) -> Level {
+  Solution.of(Puzzle.from_seed(hexagon, seed)).level
 }
 
 fn level_of(forced: Int, steps: Int, is_finished: Bool) -> Level {
