@@ -7,14 +7,37 @@ way, and no bold edge is spare. The key shades the three directions, and a stack
 Build it with `stet release -o out/cubes`, and then:
 
     out/cubes > puzzle.svg                                       # a new puzzle of size 4
-    out/cubes --size 6 --out puzzle.svg --key key.svg            # a harder one, with its key
+    out/cubes --size 6 --out puzzle.svg --key key.svg            # a larger one, with its key
     out/cubes --size 4 --seed 7 --out /dev/null --key key.svg    # just the key to an old sheet
+    out/cubes --level medium --out puzzle.svg --steps steps.svg  # choose the level, and show the way
+    out/cubes --size 4 --seed 20 --grade                         # how hard is an old sheet?
 
 Each SVG is one page, for A4 or Letter paper, with its size and seed at the foot. The size is the
 number of edges along a side of the hexagon, from 1 to 30. Sizes 3 to 6 suit a pencil, and typically
 have 7 to 22 bold edges. Those take no time, and size 30 takes about a second.
 
-It exits with 2 for a wrong command line, and with 1 if it can't write a sheet.
+It exits with 2 for a wrong command line or two outputs in one file, and with 1 if it can't write a
+sheet or find a puzzle of the level.
+
+## Levels and worked solutions
+A *forced move* places the only diamond that fits on some triangle. A *trial* tries each diamond that
+fits on a triangle, followed by forced moves, and finds that all but one get stuck. NOTES.md has the
+exact rules.
+
+| Level | Forced moves alone | With trials too |
+|-|-|-|
+| easy | finish it | |
+| medium | place at least half of the diamonds | finish it |
+| hard | place under half | finish it |
+| expert | don't finish it | don't finish it |
+
+- `--level easy`, `medium` or `hard` makes the first puzzle of that level from `--seed` on, or a
+  fresh one, at sizes 3 to 8. The foot gives the level, and the seed that makes it again without
+  `--level`. The search usually takes under a second, and gives up after 1,000 seeds.
+- `--grade` prints a line in place of the puzzle, at sizes 1 to 8, such as "Size 4, seed 20: medium,
+  forced moves place 24 of 48 diamonds". Sheets with named files are still saved.
+- `--steps FILE` saves the key with its diamonds numbered in the order of solving, at sizes 1 to 8.
+  A trial's number is ringed, and a dot marks the triangle that was tried.
 
 ## What's proved
 For every size and seed, a puzzle that the program makes has the size that was asked for, and:
@@ -28,13 +51,24 @@ src/rules.stet states them on the program's grid, and the two are proved to agre
 explains how thinking in cubes decides them without trying tilings, and src/proofs/ shows why that
 works.
 
+For every puzzle that it solves:
+- Each step follows from the bold edges and the steps before it, by the move that it names, and is a
+  trial only if no move is forced. The steps stop only when neither move is left.
+- Each step places a different diamond of the key, and they place them all unless it's expert.
+- Any solver who goes on until no move is left finds the same level and the same count of forced
+  moves, in whatever order they make the moves.
+
+src/moves.stet states the moves and the levels, on the program's grid.
+
 It's also proved that:
 - Making a puzzle never overflows or panics, unless memory runs out. Once the cubes are stacked,
   choosing the bold edges always finishes.
-- A run makes at most one puzzle, and hands it to each sheet with the size and seed that made it.
-  The key is only drawn if it's asked for.
-- The puzzle's SVG depends on nothing but the size, the seed at its foot and which edges are bold.
-  So the order in which they were chosen doesn't show.
+- A run chooses one seed, and hands each sheet that seed, its puzzle and any level that was asked
+  for. The key and the steps are only drawn if they're asked for.
+- The search for a level gives the first seed that has it, and gives up only if none that it may
+  try does. That it starts at `--seed` is only tested. A fresh seed is below a million.
+- The puzzle's SVG depends on nothing but the size, the seed and level at its foot, and which edges
+  are bold. So the order in which they were chosen doesn't show.
 - The thickness that's chosen for bold edges is at least three times that of the other lines, and at
   most a fifth of an edge's length. That the sheets are drawn with it is only tested.
 
@@ -45,14 +79,19 @@ They rely on the claims of Stet's own libraries.
 - **The drawing.** Tests read puzzles and keys up to size 6 back from the SVG, solve them again with
   a separate flat solver, and check the shading. That solver also checks about 200 puzzles of sizes
   4 to 8 before they're drawn. The drawing's arithmetic is checked for overflow at run time.
-- **The rules on the sheet,** word for word, and that each small example fits its caption.
+- **The steps as they're drawn,** and that each is the nearest to the last. Tests read the numbers,
+  rings and dots back from eight sheets, and replay them in a separate flat model of the moves. That
+  model also replays and grades over 150 puzzles of sizes 1 to 8 before they're drawn. That solving
+  always finishes, and the grade's printed line, are only tested too.
+- **The rules on the sheets,** word for word, and that each small example fits its caption.
 - **That the puzzle gives nothing else away.** Its file is a blank sheet but for the seed and the
   bold edges, which are written in the grid's order.
-- **That a reader can see it all,** on both sheets at every size from 1 to 30. The whole hexagon is
+- **That a reader can see it all,** on the puzzle and the key at every size from 1 to 30. The whole hexagon is
   there and nothing is cropped, every line is at least 0.15 mm thick when printed at full scale, and
   bold edges are thick, dark and on top. Each size is tried with one seed, and its puzzle again with
   every edge bold. The shades differ in black and white. These tests work from the SVG's numbers and
-  guess the width of text. None runs a real viewer.
+  guess the width of text. None runs a real viewer. The steps get the same tests at sizes 1 to 8,
+  and each number has to be dark, no smaller than the foot's type, and clear of every line.
 - **That the key is a true picture of stacked cubes,** which is compared with a model in three
   dimensions up to size 4, and how full the room is.
 - **That a seed makes the puzzle that it always has.** Over 200 are pinned, of every size, with
@@ -61,3 +100,4 @@ They rely on the claims of Stet's own libraries.
 - **That stacking the cubes finishes.** It looks for each nook at random, so it has no fixed limit.
 - **The command line,** and that each sheet goes to the right file, whether by its name, a link or a
   redirected stream. Sizes outside 1 to 30 are drawn at random, and must leave every file alone.
+  Giving up on a level is tested with a limit of 5 seeds, as no run of 1,000 failures is known.
