@@ -42,7 +42,6 @@ pub fn Solution.of(puzzle: Puzzle) -> Solution {
     invariant blank(puzzle).allows_all(steps) and are_trials_needed(blank(puzzle), steps)
 
     step = next_step(board, steps) else break
-    proof one_more_step(blank(puzzle), steps, step)
     board.place(step.diamond)
     steps.push(step)
   }
@@ -134,9 +133,7 @@ fn next_step(board: Board, earlier: [Step]) -> Step? {
     return Step { diamond, tried: none }
   }
 
-  prove every diamond: Edge { not board.position.is_forced(diamond) } by {
-    prove not forced.has(diamond), not board.is_forced(diamond)
-  }
+  prove every diamond: Edge { not board.position.is_forced(diamond) }
 
   nearest_trial(board, from)
 }
@@ -151,10 +148,7 @@ fn nearest_trial(board: Board, from: (Int, Int)) -> Step? {
   }
 
   diamonds = board.open.keys().sorted_by(diamond => nearness(diamond, from))
-  prove every diamond: Edge { diamonds.has(diamond) == board.open.has(diamond) }
-  for at, diamond in diamonds {
-    invariant every passed in diamonds[..at] { not board.position.has_trial_for(passed) }
-
+  for diamond in diamonds {
     if board.trial_for(diamond) is some(side) { return Step { diamond, tried: side } }
   }
 

@@ -5,10 +5,6 @@ proof fn has_an_inner_edge(hexagon: Hexagon, triangle: Triangle) {
   claim hexagon.has_triangle(triangle) == any edge: Edge {
     hexagon.is_inner(edge) and edge.triangle(triangle.side) == triangle
   }
-
-  if hexagon.has_triangle(triangle) {
-    prove hexagon.is_inner(triangle.edge(:x)) or hexagon.is_inner(triangle.edge(:y))
-  }
 }
 
 proof fn three_diamonds_on(hexagon: Hexagon, triangle: Triangle) {

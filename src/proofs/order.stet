@@ -108,7 +108,6 @@ pub proof fn forced_move_keeps_fate(position: Position, diamond: Edge) {
   require is_legal(position), position.is_forced(diamond)
   claim position.after(diamond).is_doomed() == position.is_doomed()
 
-  open_diamond_is_legal(position, diamond)
   doom_stays(position, position.after(diamond))
   prove every moves: Count {
     if position.after(diamond).is_doomed_within(moves.value) {
@@ -122,6 +121,4 @@ pub proof fn fate_at_the_end(position: Position) {
   claim if every diamond: Edge { not position.is_forced(diamond) } {
     position.is_doomed() == position.is_dead_end()
   }
-
-  prove position.is_doomed_within(Count { value: 0 }.value) == position.is_dead_end()
 }

@@ -1,7 +1,7 @@
 // Why any two solvers stop with the same diamonds placed, all of which are the key's.
-import ../grid { Edge, Side, Triangle }
+import ../grid { Edge, Triangle }
 import ../moves { Position, clash, is_on }
-import ../rules { direction_on, is_solution, separates }
+import ../rules { is_solution }
 import ../solution { Step }
 import ./folds { one_diamond_beside }
 import ./order {
@@ -26,12 +26,7 @@ proof fn key_is_an_end(start: Position, key: SpecSet<Edge>) {
   claim leads_to(start, solved(start, key))
 
   hexagon = start.hexagon
-  prove every triangle: Triangle { not solved(start, key).is_free(triangle) } by {
-    if hexagon.has_triangle(triangle) {
-      diamond = triangle.edge(direction_on(key, triangle))
-      prove key.has(diamond), is_on(hexagon, diamond, triangle)
-    }
-  }
+  prove every triangle: Triangle { not solved(start, key).is_free(triangle) }
 
   prove every one: Edge {
     every other: Edge {
@@ -54,7 +49,6 @@ proof fn is_not_doomed(position: Position, end: Position) {
   claim not position.is_doomed(), not position.is_dead_end()
 
   fate_at_the_end(position)
-  fate_at_the_end(end)
   doom_stays(position, end)
 }
 
@@ -63,7 +57,6 @@ proof fn trial_is_right(position: Position, end: Position, diamond: Edge, triang
   require leads_to(position, end), position.is_trial(diamond, triangle)
   claim end.placed.has(diamond)
 
-  prove not end.is_free(triangle)
   prove every right: Edge {
     if end.placed.has(right) and is_on(end.hexagon, right, triangle) { right == diamond }
   } by {
@@ -111,14 +104,6 @@ proof fn trial_stays(
   }
 }
 
-proof fn without_last(start: Position, steps: [Step]) {
-  require start.allows_all(steps), steps.size > 0
-  claim start.allows_all(steps[..steps.size - 1])
-  claim start.after_all(steps[..steps.size - 1]).allows(steps[steps.size - 1])
-
-  prove every at in 0..steps.size - 1 { steps[..steps.size - 1][..at] == steps[..at] }
-}
-
 proof fn steps_are_right(start: Position, end: Position, steps: [Step]) {
   require leads_to(start, end), start.allows_all(steps)
   decreases steps.size
@@ -127,7 +112,6 @@ proof fn steps_are_right(start: Position, end: Position, steps: [Step]) {
 
   if steps.last() is some(last) {
     earlier = steps[..steps.size - 1]
-    without_last(start, steps)
     steps_are_right(start, end, earlier)
     step_is_right(start.after_all(earlier), end, last)
   }
@@ -143,7 +127,6 @@ proof fn nothing_is_missed(start: Position, stop: Position, end: Position, steps
 
   if steps.last() is some(last) {
     earlier = steps[..steps.size - 1]
-    without_last(start, steps)
     nothing_is_missed(start, stop, end, earlier)
     steps_are_right(start, end, earlier)
     step_is_not_missed(start.after_all(earlier), stop, end, last)
