@@ -58,7 +58,8 @@ In rules 10 and 11:
   dot in the triangle that was tried. If both of its triangles would do, the dot is in the one that
   points left.
 - Where there's a choice, a step places the diamond whose centre is nearest to the last one's, or at
-  first to the hexagon's. Of two that are as near, it takes the higher, and then the one on the left.
+  first to the hexagon's. Of two that are as near, it takes the higher, and then the one on the
+  left.
 - For an expert puzzle, the numbers stop when neither move is left, and the sheet says so. The rest
   of the key is still shaded.
 - `--out`, `--key` and `--steps` replace files that exist. The order is puzzle, key, steps and then

@@ -9,7 +9,7 @@ Build it with `stet release -o out/cubes`, and then:
     out/cubes > puzzle.svg                                       # a new puzzle of size 4
     out/cubes --size 6 --out puzzle.svg --key key.svg            # a larger one, with its key
     out/cubes --size 4 --seed 7 --out /dev/null --key key.svg    # just the key to an old sheet
-    out/cubes --level medium --out puzzle.svg --steps steps.svg  # choose the level, and show the way
+    out/cubes --level medium --out puzzle.svg --steps steps.svg  # a level, with a worked solution
     out/cubes --size 4 --seed 20 --grade                         # how hard is an old sheet?
 
 Each SVG is one page, for A4 or Letter paper, with its size and seed at the foot. The size is the
@@ -20,9 +20,9 @@ It exits with 2 for a wrong command line or two outputs in one file, and with 1 
 sheet or find a puzzle of the level.
 
 ## Levels and worked solutions
-A *forced move* places the only diamond that fits on some triangle. A *trial* tries each diamond that
-fits on a triangle, followed by forced moves, and finds that all but one get stuck. NOTES.md has the
-exact rules.
+A *forced move* places the only diamond that fits on some triangle. A *trial* tries each diamond
+that fits on a triangle, followed by forced moves, and finds that all but one get stuck. NOTES.md
+has the exact rules.
 
 | Level | Forced moves alone | With trials too |
 |-|-|-|
@@ -86,12 +86,13 @@ They rely on the claims of Stet's own libraries.
 - **The rules on the sheets,** word for word, and that each small example fits its caption.
 - **That the puzzle gives nothing else away.** Its file is a blank sheet but for the seed and the
   bold edges, which are written in the grid's order.
-- **That a reader can see it all,** on the puzzle and the key at every size from 1 to 30. The whole hexagon is
-  there and nothing is cropped, every line is at least 0.15 mm thick when printed at full scale, and
-  bold edges are thick, dark and on top. Each size is tried with one seed, and its puzzle again with
-  every edge bold. The shades differ in black and white. These tests work from the SVG's numbers and
-  guess the width of text. None runs a real viewer. The steps get the same tests at sizes 1 to 8,
-  and each number has to be dark, no smaller than the foot's type, and clear of every line.
+- **That a reader can see it all,** on the puzzle and the key at every size from 1 to 30. The whole
+  hexagon is there and nothing is cropped, every line is at least 0.15 mm thick when printed at full
+  scale, and bold edges are thick, dark and on top. Each size is tried with one seed, and its puzzle
+  again with every edge bold. The shades differ in black and white. These tests work from the SVG's
+  numbers and guess the width of text. None runs a real viewer. The steps get the same tests at
+  sizes 1 to 8, and each number has to be dark, no smaller than the foot's type, and clear of every
+  line.
 - **That the key is a true picture of stacked cubes,** which is compared with a model in three
   dimensions up to size 4, and how full the room is.
 - **That a seed makes the puzzle that it always has.** Over 200 are pinned, of every size, with

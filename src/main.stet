@@ -212,11 +212,8 @@ fn command(tries: Tries) -> u8 {
         io.report(2, "cubes: {later} is the same file as {earlier}, so {clash.later.unwritten}")
       }
       LevelNotFound(search) => {
-        seeds = "{tries.with_commas()} seeds in a row from {search.start}"
-        io.report(
-          1,
-          "cubes: {system.unquoted_line(seeds)} made no {search.level} puzzle of size {options.size}",
-        )
+        seeds = system.unquoted_line("{tries.with_commas()} seeds in a row from {search.start}")
+        io.report(1, "cubes: {seeds} made no {search.level} puzzle of size {options.size}")
       }
       io.Error(reason) => io.report(1, "cubes: {reason}")
     }
