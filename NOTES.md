@@ -1,5 +1,10 @@
 # Notes
 
+## Open question
+- Should very dark shades, such as black, navy or dark brown, be allowed? `--shades` was asked to
+  take any colours, but those hide the bold edges (rules 8 and 9), so they're refused. Allowing them
+  needs another way to draw a bold edge, and at size 30 there's no room for a pale border on one.
+
 ## Rules that must always hold
 1. In the key, every small triangle belongs to exactly one diamond.
 2. In the key, no diamond covers a bold edge, and each bold edge separates diamonds of different
@@ -25,6 +30,10 @@
 11. A puzzle's level is true, in whatever order a solver makes the moves.
 12. Each number is inside its diamond, touches no line, shows on its shade in black and white, and
     is in type no smaller than the foot's.
+13. On every sheet that's made, each diamond has exactly the colour that was given for its
+    direction.
+14. Runs without `--shades`, or with `fdf0c8,eda55c,5f8fb8`, give the sheets that they always have,
+    byte for byte.
 
 In rules 10 and 11:
 - A diamond inside the hexagon is *open* if both its triangles are free, it covers no bold edge, and
@@ -69,3 +78,15 @@ In rules 10 and 11:
   lost.
 - If the key or the steps aren't saved, an older sheet in that file stays there, beside the new
   puzzle.
+- Shades that would break a rule above are refused at once, with exit code 2, and are never
+  adjusted. Colours are compared by their distance in Oklab, where black to white is 1, and hue
+  counts as well as lightness.
+  - A shade within 0.3 of the bold edges' `#1d2433` is too dark for any sheet (rules 8 and 9). The
+    darkest grey that's allowed is `757575`.
+  - Two shades within 0.04 of each other are too alike for the key and the steps (rule 5). The
+    puzzle alone can have them.
+  - `--grade` with no named file makes no sheet, so it takes any three colours.
+- A number, its ring and its dot are white on a shade whose lightness in Oklab is under 0.5, such as
+  pure blue, and otherwise black (rule 12).
+- The key says "The pale diamonds face up" only if the top's lightness is at least 0.8, and 0.1 more
+  than each side's. Otherwise it says "The wide diamonds face up" (rule 8).
