@@ -1,6 +1,7 @@
 // Draws pieces of the grid as SVG. An edge is 60 units long, and the hexagon's center is at (0, 0).
 import markup
 import ./grid { Axis, Edge, Hexagon, Point }
+import ./shades { usual_shades }
 import ./solution { Step }
 
 pub const edge_length = 60
@@ -11,13 +12,6 @@ pub const column_width = 52
 pub const ink = "#1d2433"
 
 pub const fonts = "Helvetica, Arial, sans-serif"
-
-// The light comes from above. The shades also differ on a black-and-white printer.
-table shade(direction: Axis) -> Str {
-  :z => "#fdf0c8"
-  :x => "#eda55c"
-  :y => "#5f8fb8"
-}
 
 // How thick each kind of line is, in tenths of a unit.
 pub type Pens { outline: Int, grid: Int, rim: Int, bold: Int }
@@ -84,7 +78,7 @@ pub fn diamonds(covered: [Edge], pens: Pens) -> Html {
     if outlines.is_empty() { continue }
 
     paths.push("""
-      <path class="diamonds" d="{outlines.join("")}" fill="{shade(direction)}"/>
+      <path class="diamonds" d="{outlines.join("")}" fill="{usual_shades.for_direction(direction)}"/>
       """)
   }
 

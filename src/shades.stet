@@ -1,0 +1,49 @@
+// The three colors that fill the diamonds.
+import ./grid { Axis }
+
+// Red, green and blue, with a byte for each.
+pub type Rgb = Int where 0 <= it <= 0xff_ffff
+
+pub data Shade { rgb: Rgb }
+
+// These are the faces of the single cube in the key of size 1.
+pub data Shades { top: Shade, left: Shade, right: Shade }
+
+// The light comes from above. These also differ on a black-and-white printer.
+pub const usual_shades = Shades {
+  top: Shade { rgb: 0xfdf0c8 },
+  left: Shade { rgb: 0xeda55c },
+  right: Shade { rgb: 0x5f8fb8 },
+}
+
+pub Shade is Shown {
+  fn text(self) -> Text { "#{@rgb.hex(6)}" }
+}
+
+fn Shade.read(text: Str) -> Shade? {
+  digits = text.trim_prefix("#")
+  if digits.size != 6 { return none }
+  Shade { rgb: Rgb(try digits.parse_digits(16)) }
+}
+
+pub Shades is Shown {
+  fn text(self) -> Text { "{@top},{@left},{@right}" }
+}
+
+pub Shades is FromText {
+  misfit = "must be TOP,LEFT,RIGHT, each six hexadecimal digits, as in fff9c4,8fd694,e06666"
+
+  fn read(text: Str) -> Shades? {
+    [top, left, right] = text.split(',').list() else return none
+    Shades { top: try Shade.read(top), left: try Shade.read(left), right: try Shade.read(right) }
+  }
+}
+
+// A diamond's direction is that of the edge that it covers.
+pub fn Shades.for_direction(self, direction: Axis) -> Shade {
+  match direction {
+    :z => @top
+    :x => @left
+    :y => @right
+  }
+}
