@@ -114,7 +114,7 @@ fn run(options: Options, tries: Tries) {
       and if options.level is none and options.seed is some(asked) { from == asked }
   }
 
-  claim before sheet.puzzle_sheet(shown, clues, foot, level) {
+  claim before sheet.puzzle_sheet(shown, clues, foot, level, _) {
     level == options.level?.level
       and choose_seed returned foot
       and any Puzzle.from_seed(made_for, from) returned made {
@@ -122,13 +122,13 @@ fn run(options: Options, tries: Tries) {
       }
   }
 
-  claim before sheet.key_sheet(shown, foot, level) {
+  claim before sheet.key_sheet(shown, foot, level, _) {
     level == options.level?.level
       and choose_seed returned foot
       and any Puzzle.from_seed(_, from) returned made { foot == from and identical(shown, made) }
   }
 
-  claim before sheet.steps_sheet(shown, foot, level) {
+  claim before sheet.steps_sheet(shown, foot, level, _) {
     level == options.level?.level
       and choose_seed returned foot
       and any Puzzle.from_seed(_, from) returned made { foot == from and identical(shown, made) }

@@ -1,7 +1,7 @@
 // Draws pieces of the grid as SVG. An edge is 60 units long, and the hexagon's center is at (0, 0).
 import markup
 import ./grid { Axis, Edge, Hexagon, Point }
-import ./shades { usual_shades }
+import ./shades { Shades }
 import ./solution { Step }
 
 pub const edge_length = 60
@@ -68,7 +68,7 @@ pub fn rim(hexagon: Hexagon, pens: Pens) -> Html {
 }
 
 // Draws the diamonds that cover these edges, with one path for each direction.
-pub fn diamonds(covered: [Edge], pens: Pens) -> Html {
+pub fn diamonds(covered: [Edge], pens: Pens, shades: Shades) -> Html {
   var paths = List<Html>()
   for direction in Axis.all {
     outlines = covered.filter(edge => edge.axis == direction).map(edge => {
@@ -78,7 +78,7 @@ pub fn diamonds(covered: [Edge], pens: Pens) -> Html {
     if outlines.is_empty() { continue }
 
     paths.push("""
-      <path class="diamonds" d="{outlines.join("")}" fill="{usual_shades.for_direction(direction)}"/>
+      <path class="diamonds" d="{outlines.join("")}" fill="{shades.for_direction(direction)}"/>
       """)
   }
 

@@ -3,6 +3,7 @@ import markup
 import ./grid { Edge, Hexagon, Point }
 import ./picture { Pens, column_width, edge_length, fonts, ink, usual_pens }
 import ./puzzle { Puzzle }
+import ./shades { Shades, usual_shades }
 import ./solution { Level, Solution, max_solved_size }
 
 part proofs/sheet
@@ -14,7 +15,13 @@ const margin = 6
 const window_height = 640
 
 // This isn't given the key, so it can't give it away.
-pub fn puzzle_sheet(hexagon: Hexagon, clues: Set<Edge>, seed: u64, level: Level? = none) -> Text {
+pub fn puzzle_sheet(
+  hexagon: Hexagon,
+  clues: Set<Edge>,
+  seed: u64,
+  level: Level? = none,
+  shades: Shades = usual_shades,
+) -> Text {
   pens = pens_for(hexagon)
   grid = picture.grid_lines(hexagon.inner_edges(), pens)
   drawing = [grid, picture.rim(hexagon, pens), bold_edges(hexagon, clues, pens)]
@@ -22,7 +29,7 @@ pub fn puzzle_sheet(hexagon: Hexagon, clues: Set<Edge>, seed: u64, level: Level?
     <text x="360" y="88">Tile the hexagon with diamonds, each made of two small triangles.</text>
     <text x="360" y="110">Every bold edge must separate two diamonds of different directions.</text>
     <text x="360" y="132">There is only one way. Try it flat, or imagine cubes stacked in a corner.</text>
-    {examples()}
+    {examples(shades)}
     """)
 }
 
@@ -33,19 +40,25 @@ pub proof fn order_of_clues_is_hidden(
   other: Set<Edge>,
   seed: u64,
   level: Level?,
+  shades: Shades,
 ) {
   require one == other
-  claim if puzzle_sheet(hexagon, one, seed, level) returns first {
-    if puzzle_sheet(hexagon, other, seed, level) returns second { first == second }
+  claim if puzzle_sheet(hexagon, one, seed, level, shades) returns first {
+    if puzzle_sheet(hexagon, other, seed, level, shades) returns second { first == second }
   }
 
   same_edges_are_picked(hexagon.inner_edges(), one, other)
 }
 
-pub fn key_sheet(puzzle: Puzzle, seed: u64, level: Level? = none) -> Text {
+pub fn key_sheet(
+  puzzle: Puzzle,
+  seed: u64,
+  level: Level? = none,
+  shades: Shades = usual_shades,
+) -> Text {
   hexagon = puzzle.key.hexagon
   pens = pens_for(hexagon)
-  faces = picture.diamonds(puzzle.key.diamonds.keys(), pens)
+  faces = picture.diamonds(puzzle.key.diamonds.keys(), pens, shades)
   drawing = [faces, picture.rim(hexagon, pens), bold_edges(hexagon, puzzle.clues, pens)]
   page("Diamonds That Become Cubes: Key", hexagon, seed, level, drawing, """
     <text x="360" y="88">Shade each direction differently, and a stack of cubes appears.</text>
@@ -54,14 +67,19 @@ pub fn key_sheet(puzzle: Puzzle, seed: u64, level: Level? = none) -> Text {
 }
 
 // This is the key again, with its diamonds numbered in the order of solving.
-pub fn steps_sheet(puzzle: Puzzle, seed: u64, level: Level? = none) -> Text {
+pub fn steps_sheet(
+  puzzle: Puzzle,
+  seed: u64,
+  level: Level? = none,
+  shades: Shades = usual_shades,
+) -> Text {
   require puzzle.key.hexagon.size <= max_solved_size  // Any larger, and the numbers are too small.
 
   hexagon = puzzle.key.hexagon
   solution = Solution.of(puzzle)
   pens = pens_for(hexagon)
   drawing = [
-    picture.diamonds(puzzle.key.diamonds.keys(), pens),
+    picture.diamonds(puzzle.key.diamonds.keys(), pens, shades),
     picture.numbers(solution.steps),
     picture.rim(hexagon, pens),
     bold_edges(hexagon, puzzle.clues, pens),
@@ -131,18 +149,18 @@ fn page(
 }
 
 // Shows one right way and both wrong ways to lay diamonds at an upright bold edge.
-fn examples() -> Html {
+fn examples(shades: Shades) -> Html {
   bold = Edge { start: Point { x: 0, y: 0 }, axis: :z }
   on_left = bold.triangle(:left).edge(:x)
   on_right = bold.triangle(:right)
-  different = example(140, bold, [on_left, on_right.edge(:y)], "Yes: two directions")
-  same = example(360, bold, [on_left, on_right.edge(:x)], "No: one direction")
-  covered = example(580, bold, [bold], "No: the edge is covered")
+  different = example(140, bold, [on_left, on_right.edge(:y)], "Yes: two directions", shades)
+  same = example(360, bold, [on_left, on_right.edge(:x)], "No: one direction", shades)
+  covered = example(580, bold, [bold], "No: the edge is covered", shades)
   "{different}{same}{covered}"
 }
 
-fn example(center: Int, bold: Edge, diamonds: [Edge], caption: Str) -> Html {
-  drawing = [picture.diamonds(diamonds, usual_pens), picture.bold_edges([bold], usual_pens)]
+fn example(center: Int, bold: Edge, diamonds: [Edge], caption: Str, shades: Shades) -> Html {
+  drawing = [picture.diamonds(diamonds, usual_pens, shades), picture.bold_edges([bold], usual_pens)]
   """
     <g transform="translate({center} 868) scale(0.6)">{drawing}</g>
     <text x="{center}" y="908" font-size="14">{caption}</text>

@@ -215,3 +215,33 @@ test "the steps name the level, explain both moves, and say if the numbers stop"
     "Size {size}, seed {seed}",
   ]
 }
+
+fn all_sheets(puzzle: Puzzle, shades: Shades) -> List<Text> {
+  [
+    puzzle_sheet(puzzle.key.hexagon, puzzle.clues, 0, none, shades),
+    key_sheet(puzzle, 0, none, shades),
+    steps_sheet(puzzle, 0, none, shades),
+  ]
+}
+
+test "each diamond has the color of its face on the single cube" (shades: Shades) {
+  // The cube's near corner is at (0, 0), and y runs down the page.
+  colors = Map.of_pairs([
+    (direction([(-1, -1), (0, -2), (0, 0), (1, -1)]), "#{shades.top.rgb.hex(6)}"),
+    (direction([(-1, -1), (-1, 1), (0, 0), (0, 2)]), "#{shades.left.rgb.hex(6)}"),
+    (direction([(0, 0), (0, 2), (1, -1), (1, 1)]), "#{shades.right.rgb.hex(6)}"),
+  ])
+
+  size = each(1, 3)
+  var counts = List<Int>()
+  for svg in all_sheets(Puzzle.from_seed(Hexagon { size }, 1), shades) {
+    faces = marks(svg).filter(mark => mark.get("class") == "diamonds")
+    for path in faces {
+      expect path.shapes().all(shape => colors[direction(shape)] == path.get("fill"))
+    }
+
+    counts.push(faces.sum(path => path.shapes().size))
+  }
+
+  expect counts == [5, 3 * size * size, 3 * size * size]
+}
