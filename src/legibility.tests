@@ -2,6 +2,7 @@
 import colors
 import ./grid { Hexagon, max_size }
 import ./puzzle { Puzzle }
+import ./shades { Shade, Shades }
 import ./sheet
 import ./solution { Level, first_seed_of, max_solved_size }
 import ./svg_reader { Area, Mark, marks }
@@ -40,6 +41,21 @@ test "so can an expert puzzle's steps, and those with the longest foot" {
   )
 }
 
+test "so can the numbers, on shades of any color" (shades: Shades) {
+  puzzle = Puzzle.from_seed(Hexagon { size: 2 }, 112)
+  expect_clear_numbering(marks(sheet.steps_sheet(puzzle, 112, none, shades)))
+}
+
+// The two grays are on either side of the middle lightness.
+test "so can rings and dots, on a dark shade in any direction" {
+  (blue, below, above) = (Shade { rgb: 0xff }, Shade { rgb: 0x636363 }, Shade { rgb: 0x646464 })
+  (top, left, right) = each((blue, below, above), (above, blue, below), (below, above, blue))
+  puzzle = Puzzle.from_seed(Hexagon { size: 4 }, 20)
+  svg = sheet.steps_sheet(puzzle, 20, none, Shades { top, left, right })
+  expect not of_class(marks(svg), "ring").is_empty()
+  expect_legible_steps(svg, 4)
+}
+
 fn is_numbering(mark: Mark) -> Bool { mark.is_in_hexagon() and mark.element != "path" }
 
 fn expect_legible_steps(svg: Str, size: Int) {
@@ -48,8 +64,9 @@ fn expect_legible_steps(svg: Str, size: Int) {
   expect_clear_numbering(all)
 }
 
-// Each number, ring and dot is dark on its diamond. It would keep clear of the sides even if they
-// were all bold, and any number would keep clear of a ring, wherever another seed might put one.
+// Each number, ring and dot stands out on its diamond in black and white. It would keep clear of
+// the sides even if they were all bold, and any number would keep clear of a ring, wherever another
+// seed might put one.
 fn expect_clear_numbering(all: [Mark]) {
   foot = all.first_where(mark => mark.words.starts_with("Size ")) else panic("no foot")
   bold = of_class(all, "bold")[0].line_width()
@@ -67,7 +84,8 @@ fn expect_clear_numbering(all: [Mark]) {
 
     [(depth, shade)] = depths.filter(found => found.0 > 0.0) else panic("not on one shade")
     expect of_class(all[at..], "diamonds").is_empty()
-    expect shade - lightness(mark.get(if rings.has(mark) { "stroke" } else { "fill" })) >= 0.5
+    color = mark.get(if rings.has(mark) { "stroke" } else { "fill" })
+    expect (shade - lightness(color)).abs() >= 0.5
     expect depth > reach(mark) + bold / 2.0
 
     if mark.element == "text" {

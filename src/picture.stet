@@ -87,32 +87,46 @@ pub fn diamonds(covered: [Edge], pens: Pens, shades: Shades) -> Html {
     """
 }
 
-// Numbers the diamonds from 1. A trial's number has a ring, and its triangle has a dot beyond that.
+// Numbers the diamonds from 1, in black, or in white on a dark shade.
 //
 // At size 8, this type is just larger than the foot's. Three digits of it fit in the ring, and that
-// fits between bold edges, with little to spare. It's black to show better on the darkest shade.
-pub fn numbers(steps: [Step]) -> Html {
-  half_digit_height = 66  // This is in tenths of a unit, as are the places.
+// fits between bold edges, with little to spare.
+pub fn numbers(steps: [Step], shades: Shades) -> Html {
   var marks = List<Html>()
   for at, step in steps {
-    (start, end) = (step.diamond.start, step.diamond.end())
-    (x, y) = (5 * (across(start) + across(end)), 5 * (down(start) + down(end)))
-    marks.push("""
-      <text x="{units(x)}" y="{units(y + half_digit_height)}">{at + 1}</text>
-      """)
-
-    // The dot is three fifths of the way from the center to the triangle's far corner.
-    tip = step.diamond.apex(step.tried else continue)
-    (dot_x, dot_y) = (2 * x / 5 + 6 * across(tip), 2 * y / 5 + 6 * down(tip))
-    marks.push("""
-      <circle class="ring" cx="{units(x)}" cy="{units(y)}" r="19.6" fill="none" stroke="black" stroke-width="1.4"/>
-      """)
-    marks.push("""
-      <circle class="dot" cx="{units(dot_x)}" cy="{units(dot_y)}" r="4"/>
-      """)
+    if shades.for_direction(step.diamond.axis).is_dark() {
+      marks.push("""
+        <g fill="white">{step_marks(at + 1, step, "white")}</g>
+        """)
+    } else {
+      marks.append(step_marks(at + 1, step, "black"))
+    }
   }
 
   """
     <g font-family="{fonts}" font-size="18.3" text-anchor="middle" fill="black">{marks}</g>
     """
+}
+
+// A trial's number has a ring, and its triangle has a dot beyond that. The number and the dot
+// inherit their fill.
+fn step_marks(number: Int, step: Step, ring_color: Str) -> List<Html> {
+  half_digit_height = 66  // This is in tenths of a unit, as are the places.
+  (start, end) = (step.diamond.start, step.diamond.end())
+  (x, y) = (5 * (across(start) + across(end)), 5 * (down(start) + down(end)))
+  digits: Html = """
+    <text x="{units(x)}" y="{units(y + half_digit_height)}">{number}</text>
+    """
+
+  // The dot is three fifths of the way from the center to the triangle's far corner.
+  tip = step.diamond.apex(step.tried else return [digits])
+  (dot_x, dot_y) = (2 * x / 5 + 6 * across(tip), 2 * y / 5 + 6 * down(tip))
+  ring: Html = """
+    <circle class="ring" cx="{units(x)}" cy="{units(y)}" r="19.6" fill="none" stroke="{ring_color}" stroke-width="1.4"/>
+    """
+  dot: Html = """
+    <circle class="dot" cx="{units(dot_x)}" cy="{units(dot_y)}" r="4"/>
+    """
+
+  [digits, ring, dot]
 }

@@ -1,4 +1,5 @@
 // The three colors that fill the diamonds.
+import colors
 import ./grid { Axis }
 
 // Red, green and blue, with a byte for each.
@@ -26,6 +27,16 @@ fn Shade.read(text: Str) -> Shade? {
   Shade { rgb: Rgb(try digits.parse_digits(16)) }
 }
 
+// In Oklab, equal distances look about equally different, and black to white is 1.
+fn Shade.oklab(self) -> (F64, F64, F64) {
+  colors.rgb(u8(@rgb >> 16), u8.wrap(@rgb >> 8), u8.wrap(@rgb)).to_oklab()
+}
+
+fn Shade.lightness(self) -> F64 { @oklab().0 }
+
+// True if white shows on it better than black does.
+pub fn Shade.is_dark(self) -> Bool { @lightness() < 0.5 }
+
 pub Shades is Shown {
   fn text(self) -> Text { "{@top},{@left},{@right}" }
 }
@@ -46,4 +57,9 @@ pub fn Shades.for_direction(self, direction: Axis) -> Shade {
     :x => @left
     :y => @right
   }
+}
+
+// True if a reader would take "the pale diamonds" to mean the tops, and no others.
+pub fn Shades.is_only_top_pale(self) -> Bool {
+  @top.lightness() >= max(0.8, max(@left.lightness(), @right.lightness()) + 0.1)
 }

@@ -245,3 +245,22 @@ test "each diamond has the color of its face on the single cube" (shades: Shades
 
   expect counts == [5, 3 * size * size, 3 * size * size]
 }
+
+test "the key only calls the tops pale if they're the pale ones" {
+  (colors, word) = each(
+    ("fff9c4,8fd694,e06666", "pale"),
+    ("f4f4f4,a9c4f5,c070c0", "pale"),
+    ("5f8fb8,eda55c,fdf0c8", "wide"),
+    ("eda55c,fdf0c8,5f8fb8", "wide"),
+    ("ffffff,ff0000,ffff00", "wide"),
+    ("ff0000,008000,0000ff", "wide"),
+  )
+  shades = Shades.read(colors) else panic("not shades")
+  key = key_sheet(Puzzle.from_seed(Hexagon { size: 1 }, 0), 0, none, shades)
+  expect lines_of_text(key)[2]
+    == "The {word} diamonds face up. Every bold edge is a fold between two faces."
+
+  // The top is the only one that's wider than it's tall.
+  wide = paths(key, "diamonds").filter(path => path.area().width() > path.area().height())
+  expect wide.map(path => copy path.get("fill")) == ["#{colors[..6]}"]
+}
