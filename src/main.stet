@@ -1,9 +1,11 @@
 // cubes [--size N] [--seed N] [--out FILE] [--key FILE] [--steps FILE] [--level LEVEL] [--grade]
+//   [--shades TOP,LEFT,RIGHT]
 import cli
 import io
 import system
 import ./grid { Hexagon, SideLength, max_size }
 import ./puzzle { Puzzle }
+import ./shades { Shades, form_of_shades, usual_shades }
 import ./sheet
 import ./solution { Level, Solution, first_seed_of, level_at, max_solved_size }
 
@@ -32,10 +34,17 @@ data Options {
   steps: cli.File?,      // also save a worked solution's SVG here; for sizes 1 to 8
   level: Choice?,        // make the first puzzle of this level, from the seed on; for sizes 3 to 8
   grade: Bool,           // print the puzzle's level instead of the puzzle; for sizes 1 to 8
+
+  // the colours of a cube's faces, each six hexadecimal digits, with or without a #
+  shades: Shades = usual_shades,
 }
 
 Options is cli.Cli {
-  size as "-n --size", out as "-o --out", key as "-k --key", level as "--level"
+  size as "-n --size",
+  out as "-o --out",
+  key as "-k --key",
+  level as "--level",
+  shades as "--shades TOP,LEFT,RIGHT"
 }
 
 // What a run can write, in the order that it does.
@@ -106,7 +115,8 @@ fn choose_seed(options: Options, tries: Tries) -> u64 {
 }
 
 fn run(options: Options, tries: Tries) {
-  // Every sheet shows the puzzle of the one seed that was chosen, with that size and seed.
+  // Every sheet shows the puzzle of the one seed that was chosen, with that size and seed, in the
+  // shades that were given.
   claim choose_seed.calls.size <= 1
   claim if options.level is none { Puzzle.from_seed.calls.size <= 1 }
   claim before Puzzle.from_seed(made_for, from) {
@@ -114,22 +124,25 @@ fn run(options: Options, tries: Tries) {
       and if options.level is none and options.seed is some(asked) { from == asked }
   }
 
-  claim before sheet.puzzle_sheet(shown, clues, foot, level, _) {
+  claim before sheet.puzzle_sheet(shown, clues, foot, level, shades) {
     level == options.level?.level
+      and shades == options.shades
       and choose_seed returned foot
       and any Puzzle.from_seed(made_for, from) returned made {
         shown == made_for and foot == from and identical(clues, made.clues)
       }
   }
 
-  claim before sheet.key_sheet(shown, foot, level, _) {
+  claim before sheet.key_sheet(shown, foot, level, shades) {
     level == options.level?.level
+      and shades == options.shades
       and choose_seed returned foot
       and any Puzzle.from_seed(_, from) returned made { foot == from and identical(shown, made) }
   }
 
-  claim before sheet.steps_sheet(shown, foot, level, _) {
+  claim before sheet.steps_sheet(shown, foot, level, shades) {
     level == options.level?.level
+      and shades == options.shades
       and choose_seed returned foot
       and any Puzzle.from_seed(_, from) returned made { foot == from and identical(shown, made) }
   }
@@ -154,9 +167,9 @@ fn run(options: Options, tries: Tries) {
     }
 
     text = match output {
-      :puzzle => sheet.puzzle_sheet(hexagon, puzzle.clues, seed, level)
-      :key => sheet.key_sheet(puzzle, seed, level)
-      :steps => sheet.steps_sheet(puzzle, seed, level)
+      :puzzle => sheet.puzzle_sheet(hexagon, puzzle.clues, seed, level, options.shades)
+      :key => sheet.key_sheet(puzzle, seed, level, options.shades)
+      :steps => sheet.steps_sheet(puzzle, seed, level, options.shades)
       :grade => grade_line(puzzle, seed)
     }
 
@@ -186,6 +199,8 @@ fn Sizes.refusal(self) -> cli.Error {
 
 fn read_options() -> Options {
   options = cli.read<Options>("cubes") catch e {
+    // std/cli would take a space after a comma for an operand, and a leading dash for an option.
+    if has_malformed_shades() { fail cli.invalid("cubes", "--shades {form_of_shades}") }
     if e.reason is not :invalid or e.name.unquoted() != "--size" { fail e }
 
     // The size is outside its type, or too long for an Int. std/cli then gives no Options, but the
@@ -199,6 +214,19 @@ fn read_options() -> Options {
 }
 
 fn is_given(option: Str) -> Bool { Env.args().any(argument => argument.cut('=').0 == option) }
+
+fn has_malformed_shades() -> Bool {
+  arguments = Env.args().map(argument => "{argument}")
+  for at, argument in arguments {
+    (name, joined) = argument.cut('=')
+    if name != "--shades" { continue }
+
+    value = joined else arguments.get(at + 1) else return true
+    if Shades.read(value) is none { return true }
+  }
+
+  false
+}
 
 fn main() -> u8 { command(max_tries) }
 

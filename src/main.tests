@@ -1,5 +1,6 @@
 // These tests run the real main on a simulated machine.
 import server/scenarios { CommandResult, read_file, run_command, write_file }
+import ./svg_reader { marks }
 
 fn with_tool(scene: fn()) { scenarios.run(main, autostart: false, scene) }
 
@@ -342,5 +343,108 @@ test "a failure keeps what came before it, and stops the rest" with scenarios {
     result = run_command("--seed 7 --grade {files}")
     expect result.exit_code == u8(exit_code) and result.stdout.is_empty()
     expect ["p", "k", "s"].filter(name => read_file(name) is not none).join(" ") == saved
+  })
+}
+
+test "the puzzle's examples are in the shades that were given" with scenarios {
+  svg = """
+    <svg xmlns="http://www.w3.org/2000/svg" width="180mm" height="240mm" viewBox="0 0 720 960">
+    <title>Diamonds That Become Cubes</title>
+    <rect width="720" height="960" fill="white"/>
+    <g font-family="Helvetica, Arial, sans-serif" font-size="16" text-anchor="middle" fill="#1d2433">
+    <text x="360" y="52" font-size="30" font-weight="bold">Diamonds That Become Cubes</text>
+    <text x="360" y="88">Tile the hexagon with diamonds, each made of two small triangles.</text>
+    <text x="360" y="110">Every bold edge must separate two diamonds of different directions.</text>
+    <text x="360" y="132">There is only one way. Try it flat, or imagine cubes stacked in a corner.</text>
+    <g transform="translate(140 868) scale(0.6)"><g stroke="#1d2433" stroke-width="1.2" stroke-linejoin="round"><path class="diamonds" d="M0,-60 0,0 -52,-30 -52,-90Z" fill="#8fd694"/><path class="diamonds" d="M0,-60 52,-90 52,-30 0,0Z" fill="#e06666"/></g><path class="bold" d="M0,0 0,-60" stroke="#1d2433" stroke-width="8" stroke-linecap="round"/></g>
+    <text x="140" y="908" font-size="14">Yes: two directions</text><g transform="translate(360 868) scale(0.6)"><g stroke="#1d2433" stroke-width="1.2" stroke-linejoin="round"><path class="diamonds" d="M0,-60 0,0 -52,-30 -52,-90ZM52,-30 52,30 0,0 0,-60Z" fill="#8fd694"/></g><path class="bold" d="M0,0 0,-60" stroke="#1d2433" stroke-width="8" stroke-linecap="round"/></g>
+    <text x="360" y="908" font-size="14">No: one direction</text><g transform="translate(580 868) scale(0.6)"><g stroke="#1d2433" stroke-width="1.2" stroke-linejoin="round"><path class="diamonds" d="M0,0 -52,-30 0,-60 52,-30Z" fill="#fff9c4"/></g><path class="bold" d="M0,0 0,-60" stroke="#1d2433" stroke-width="8" stroke-linecap="round"/></g>
+    <text x="580" y="908" font-size="14">No: the edge is covered</text>
+    <text x="360" y="946" font-size="12">Size 1, seed 0</text>
+    </g>
+    <svg id="hexagon" x="20" y="152" width="680" height="640" viewBox="-58 -66 116 132"><path class="grid" d="M52,-30 0,0M-52,-30 0,0M0,0 -52,30M0,0 52,30M0,0 0,-60M0,60 0,0" stroke="#aab1bd" stroke-width="1.3"/><path class="rim" d="M0,-60 52,-30 52,30 0,60 -52,30 -52,-30Z" fill="none" stroke="#1d2433" stroke-width="2.5"/><path class="bold" d="M-52,-30 0,0" stroke="#1d2433" stroke-width="8" stroke-linecap="round"/></svg>
+    </svg>
+    """
+  with_tool(() => {
+    expect run_command("--size 1 --seed 0 --shades fff9c4,8fd694,e06666")
+      == CommandResult { stdout: svg + "\n" }
+  })
+}
+
+fn saved_sheet(name: Str) -> Text { read_file(name) else panic("the sheet wasn't saved") }
+
+fn diamonds_in(svg: Str, color: Str) -> Int {
+  marks(svg).filter(mark => mark.get("fill") == color).sum(path => path.shapes().size)
+}
+
+test "the shades combine with the other options, and only the fills change" with scenarios {
+  arguments = "--size 4 --seed 20 --level medium --grade --key k.svg --steps s.svg"
+  with_tool(() => {
+    expect run_command(arguments).exit_code == 0
+    usual = [("k.svg", saved_sheet("k.svg")), ("s.svg", saved_sheet("s.svg"))]
+    expect run_command("{arguments} --shades #FFF9C4,8Fd694,#e06666")
+      == CommandResult { stdout: "Size 4, seed 20: medium, forced moves place 24 of 48 diamonds\n" }
+
+    for (name, svg) in usual {
+      expect saved_sheet(name)
+        == svg
+          .replace("#fdf0c8", "#fff9c4")
+          .replace("#eda55c", "#8fd694")
+          .replace("#5f8fb8", "#e06666")
+      for color in ["#fff9c4", "#8fd694", "#e06666"] {
+        expect diamonds_in(saved_sheet(name), color) == 16
+      }
+    }
+  })
+}
+
+test "the usual shades give the usual sheets" with scenarios {
+  (puzzle, key) = expected_sheets(5, 21)
+  files = "--out p.svg --key k.svg --steps s.svg"
+  with_tool(() => {
+    expect run_command("--size 5 --seed 21 --shades fdf0c8,eda55c,5f8fb8 --grade {files}")
+      == CommandResult { stdout: "Size 5, seed 21: hard, forced moves place 37 of 75 diamonds\n" }
+    expect saved_sheet("p.svg") == puzzle and saved_sheet("k.svg") == key
+    expect saved_sheet("s.svg") == expected_steps(5, 21)
+  })
+}
+
+// Runs the command with two old sheets in its folder, and expects nothing but this message.
+fn expect_shades_refused(arguments: Str, message: Str) {
+  with_tool(() => {
+    write_file("p.svg", "an old puzzle\n")
+    write_file("k.svg", "an old key\n")
+    expect run_command("--seed 7 {arguments}")
+      == CommandResult { exit_code: 2, stderr: "cubes: --shades {message} (see --help)\n" }
+    expect saved_sheet("p.svg") == "an old puzzle\n" and saved_sheet("k.svg") == "an old key\n"
+    expect read_file("s.svg") is none
+  })
+}
+
+test "shades in any other form are refused with the form" with scenarios {
+  arguments = each(
+    "--shades fff9c4,8fd694",
+    "--shades fff9c4,8fd694,e0666g --out p.svg --key k.svg",
+    "--shades ffc,8d9,e66 --grade",
+    "--steps s.svg --shades=",
+    "--shades fff9c4, 8fd694, e06666",
+    "--shades -ff9c4,8fd694,e06666",
+    "--shades",
+  )
+  expect_shades_refused(
+    arguments,
+    "must be TOP,LEFT,RIGHT, each six hexadecimal digits, as in fff9c4,8fd694,e06666",
+  )
+}
+
+test "good shades aren't blamed for another mistake" with scenarios {
+  shades = each("--shades fff9c4,8fd694,e06666", "--shades=fff9c4,8fd694,e06666")
+  expect_size_refused("{shades} --size 31")
+}
+
+test "the help gives the form of the shades" with scenarios {
+  with_tool(() => {
+    help = run_command("--help").stdout
+    expect help.contains("--shades TOP,LEFT,RIGHT") and help.contains("six hexadecimal digits")
   })
 }

@@ -41,8 +41,11 @@ pub Shades is Shown {
   fn text(self) -> Text { "{@top},{@left},{@right}" }
 }
 
+pub const form_of_shades: Literal =
+  "must be TOP,LEFT,RIGHT, each six hexadecimal digits, as in fff9c4,8fd694,e06666"
+
 pub Shades is FromText {
-  misfit = "must be TOP,LEFT,RIGHT, each six hexadecimal digits, as in fff9c4,8fd694,e06666"
+  misfit = form_of_shades
 
   fn read(text: Str) -> Shades? {
     [top, left, right] = text.split(',').list() else return none

@@ -22,3 +22,11 @@ test "$(cksum < small)" = "1288738170 536707"
 # Above that, everything is but the thickness of the hexagon's lines.
 sheets 11 30 7 999999 > large
 test "$(sed '/id="hexagon"/s/ stroke-width="[^"]*"//g' large | cksum)" = "2932559549 5382063"
+
+# So is every byte of the steps, with the usual shades given or not.
+for shades in '' --shades=fdf0c8,eda55c,5f8fb8; do
+  for size in 1 2 3 4 5 6 7 8; do
+    "$PROGRAM" --size "$size" --seed 972 --out /dev/null --steps /dev/stdout $shades
+  done > steps
+  test "$(cksum < steps)" = "3486987455 58140"
+done
