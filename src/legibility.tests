@@ -242,3 +242,28 @@ test "the key's shades differ in black and white, and a bold edge shows on the d
   expect middle - dark >= 0.1 and pale - middle >= 0.1
   expect dark - lightness(of_class(all, "bold")[0].get("stroke")) >= 0.3
 }
+
+// Returns the most that two colors differ in red, green or blue. The program goes by Oklab instead.
+fn channel_gap(one: Str, other: Str) -> Int {
+  [a, b] = [one, other].filter_map(name => colors.parse(name)) else panic("not two colors")
+  channels = [(a.red(), b.red()), (a.green(), b.green()), (a.blue(), b.blue())]
+  channels.map(pair => (Int(pair.0) - pair.1).abs()).max() else panic("no channels")
+}
+
+test "in any shades that are allowed, the faces differ and bold edges show" (shades: Shades) {
+  if shades.too_dark() is not none or shades.too_alike() is not none { return }
+
+  all = marks(sheet.key_sheet(Puzzle.from_seed(Hexagon { size: 1 }, 0), 0, none, shades))
+  bold = of_class(all, "bold")[0].get("stroke")
+  fills = of_class(all, "diamonds").map(path => copy path.get("fill"))
+  for at, fill in fills {
+    expect lightness(fill) - lightness(bold) >= 0.14 and channel_gap(fill, bold) >= 64
+    expect fills[..at].all(other => channel_gap(fill, other) >= 8)
+  }
+}
+
+test "no color is refused as too dark if it's 0.3 lighter than the bold edges" (shade: Shade) {
+  if lightness("{shade}") - lightness("#1d2433") >= 0.3 {
+    expect Shades { top: shade, left: shade, right: shade }.too_dark() is none
+  }
+}

@@ -35,7 +35,7 @@ data Options {
   level: Choice?,        // make the first puzzle of this level, from the seed on; for sizes 3 to 8
   grade: Bool,           // print the puzzle's level instead of the puzzle; for sizes 1 to 8
 
-  // the colours of a cube's faces, each six hexadecimal digits, with or without a #
+  // a cube's colours, each six hexadecimal digits, and not too dark or alike
   shades: Shades = usual_shades,
 }
 
@@ -210,7 +210,23 @@ fn read_options() -> Options {
 
   sizes = Sizes.allowed(options.level is not none, options.grade or options.steps is not none)
   if not (sizes.least <= options.size <= sizes.most) { fail sizes.refusal() }
+  check_shades(options)
   options
+}
+
+// Shades are only refused if they'd spoil a sheet that this run makes. The puzzle has them in its
+// examples, which have bold edges but no cubes.
+fn check_shades(options: Options) {
+  draws_cubes = options.asks_for(:key) or options.asks_for(:steps)
+  if (draws_cubes or options.asks_for(:puzzle)) and options.shades.too_dark() is some(shade) {
+    problem = system.unquoted_line("{shade} is too dark for the bold edges to show")
+    fail cli.invalid("cubes", "--shades {problem}; choose a lighter colour")
+  }
+
+  if draws_cubes and options.shades.too_alike() is some((one, other)) {
+    problem = system.unquoted_line("{one} and {other} are too alike for the cubes to show")
+    fail cli.invalid("cubes", "--shades {problem}; choose colours that differ more")
+  }
 }
 
 fn is_given(option: Str) -> Bool { Env.args().any(argument => argument.cut('=').0 == option) }

@@ -442,6 +442,47 @@ test "good shades aren't blamed for another mistake" with scenarios {
   expect_size_refused("{shades} --size 31")
 }
 
+test "a shade that would hide the bold edges is refused for any sheet" with scenarios {
+  var colors: List<Text> = ["fff9c4", "8fd694", "e06666"]
+  dark = each("000000", "1d2433", "000080", "747474")
+  colors[each(0..3)] = dark
+  outputs = each("", "--grade --out p.svg", "--grade --key k.svg", "--grade --steps s.svg")
+  expect_shades_refused(
+    "--shades {colors.join(",")} {outputs}",
+    "#{dark} is too dark for the bold edges to show; choose a lighter colour",
+  )
+}
+
+test "shades that look like one are refused for the key and the steps" with scenarios {
+  (shades, pair) = each(
+    ("deb887,deb887,deb887", "#deb887 and #deb887"),
+    ("ff0000,fe0101,ffff00", "#ff0000 and #fe0101"),
+    ("ffffff,ff0000,f2f2f2", "#ffffff and #f2f2f2"),
+    ("ffff00,8FD694,#8fd694", "#8fd694 and #8fd694"),
+  )
+  expect_shades_refused(
+    "--shades {shades} {each("--out p.svg --key k.svg", "--grade --steps s.svg")}",
+    "{pair} are too alike for the cubes to show; choose colours that differ more",
+  )
+}
+
+test "shades are accepted if they spoil no sheet that's made" with scenarios {
+  sheets = "--key k.svg --steps s.svg"
+  arguments = each(
+    "000000,000000,000000 --grade",
+    "deb887,deb887,deb887",
+    "ffffff,f1f1f1,757575 {sheets}",
+    "ffff00,ff0000,0000ff {sheets}",
+    "008000,ffffff,ffa500 {sheets}",
+    "e8c9a0,deb887,c9a070 {sheets}",  // These are three woods.
+    "ff8080,60c060,80a8ff {sheets}",  // These differ in hue, and hardly in lightness.
+  )
+  with_tool(() => {
+    result = run_command("--size 2 --seed 7 --shades {arguments}")
+    expect result.exit_code == 0 and result.stderr.is_empty()
+  })
+}
+
 test "the help gives the form of the shades" with scenarios {
   with_tool(() => {
     help = run_command("--help").stdout

@@ -1,15 +1,13 @@
 // Draws pieces of the grid as SVG. An edge is 60 units long, and the hexagon's center is at (0, 0).
 import markup
 import ./grid { Axis, Edge, Hexagon, Point }
-import ./shades { Shades }
+import ./shades { Shades, ink }
 import ./solution { Step }
 
 pub const edge_length = 60
 
 // This is 60 * sin(60°) to within 0.1%, so every coordinate can be a whole number.
 pub const column_width = 52
-
-pub const ink = "#1d2433"
 
 pub const fonts = "Helvetica, Arial, sans-serif"
 

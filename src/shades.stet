@@ -1,4 +1,4 @@
-// The three colors that fill the diamonds.
+// The three colors that fill the diamonds, and whether a sheet can be read in them.
 import colors
 import ./grid { Axis }
 
@@ -17,6 +17,9 @@ pub const usual_shades = Shades {
   right: Shade { rgb: 0x5f8fb8 },
 }
 
+// The color of the bold edges and the diamonds' outlines.
+pub const ink = Shade { rgb: 0x1d2433 }
+
 pub Shade is Shown {
   fn text(self) -> Text { "#{@rgb.hex(6)}" }
 }
@@ -33,6 +36,11 @@ fn Shade.oklab(self) -> (F64, F64, F64) {
 }
 
 fn Shade.lightness(self) -> F64 { @oklab().0 }
+
+fn Shade.distance_to(self, other: Shade) -> F64 {
+  (one, two) = (@oklab(), other.oklab())
+  (one.0 - two.0).hypot(one.1 - two.1).hypot(one.2 - two.2)
+}
 
 // True if white shows on it better than black does.
 pub fn Shade.is_dark(self) -> Bool { @lightness() < 0.5 }
@@ -65,4 +73,16 @@ pub fn Shades.for_direction(self, direction: Axis) -> Shade {
 // True if a reader would take "the pale diamonds" to mean the tops, and no others.
 pub fn Shades.is_only_top_pale(self) -> Bool {
   @top.lightness() >= max(0.8, max(@left.lightness(), @right.lightness()) + 0.1)
+}
+
+// Returns a shade that would hide the bold edges. Even black is near enough to the ink for that.
+pub fn Shades.too_dark(self) -> Shade? {
+  [@top, @left, @right].first_where(shade => shade.distance_to(ink) < 0.3)
+}
+
+// Returns two shades that would look like one, so that the cubes wouldn't appear. The limit is
+// about twice the least difference that an eye can see.
+pub fn Shades.too_alike(self) -> (Shade, Shade)? {
+  pairs = [(@top, @left), (@top, @right), (@left, @right)]
+  pairs.first_where(((one, other)) => one.distance_to(other) < 0.04)
 }

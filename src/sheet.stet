@@ -1,9 +1,9 @@
 // Lays out the three pages. Each is 180 by 240 mm, which fits both A4 and Letter paper.
 import markup
 import ./grid { Edge, Hexagon, Point }
-import ./picture { Pens, column_width, edge_length, fonts, ink, usual_pens }
+import ./picture { Pens, column_width, edge_length, fonts, usual_pens }
 import ./puzzle { Puzzle }
-import ./shades { Shades, usual_shades }
+import ./shades { Shades, ink, usual_shades }
 import ./solution { Level, Solution, max_solved_size }
 
 part proofs/sheet
