@@ -43,7 +43,13 @@ test "so can an expert puzzle's steps, and those with the longest foot" {
 
 test "so can the numbers, on shades of any color" (shades: Shades) {
   puzzle = Puzzle.from_seed(Hexagon { size: 2 }, 112)
-  expect_clear_numbering(marks(sheet.steps_sheet(puzzle, 112, none, shades)))
+  expect_clear_numbering(marks(sheet.steps_sheet(puzzle, 112, none, shades)), least_in_color: 0.3)
+}
+
+test "so can the numbers on bright red and on green, which print as dark grays" {
+  shades = Shades.read("ffff00,ff0000,008000") else panic("not shades")
+  svg = sheet.steps_sheet(Puzzle.from_seed(Hexagon { size: 4 }, 20), 20, none, shades)
+  expect_clear_numbering(marks(svg), least_in_color: 0.3)
 }
 
 // The two grays are on either side of the middle lightness.
@@ -61,13 +67,13 @@ fn is_numbering(mark: Mark) -> Bool { mark.is_in_hexagon() and mark.element != "
 fn expect_legible_steps(svg: Str, size: Int) {
   all = marks(svg)
   expect_legible_marks(svg, all.filter(mark => not is_numbering(mark)), size)
-  expect_clear_numbering(all)
+  expect_clear_numbering(all, least_in_color: 0.5)
 }
 
 // Each number, ring and dot stands out on its diamond in black and white. It would keep clear of
 // the sides even if they were all bold, and any number would keep clear of a ring, wherever another
 // seed might put one.
-fn expect_clear_numbering(all: [Mark]) {
+fn expect_clear_numbering(all: [Mark], least_in_color: F64) {
   foot = all.first_where(mark => mark.words.starts_with("Size ")) else panic("no foot")
   bold = of_class(all, "bold")[0].line_width()
   rings = of_class(all, "ring")
@@ -76,16 +82,14 @@ fn expect_clear_numbering(all: [Mark]) {
 
     // It's painted after its diamond, and nothing but lines is painted after it.
     depths = of_class(all[..at], "diamonds").map(path => {
-      (
-        path.outlines().map(corners => mark.depth_in(corners)).max() else 0.0,
-        lightness(path.get("fill")),
-      )
+      (path.outlines().map(corners => mark.depth_in(corners)).max() else 0.0, copy path.get("fill"))
     })
 
     [(depth, shade)] = depths.filter(found => found.0 > 0.0) else panic("not on one shade")
     expect of_class(all[at..], "diamonds").is_empty()
     color = mark.get(if rings.has(mark) { "stroke" } else { "fill" })
-    expect (shade - lightness(color)).abs() >= 0.5
+    expect (printed_lightness(shade) - printed_lightness(color)).abs() >= 0.5
+    expect (lightness(shade) - lightness(color)).abs() >= least_in_color
     expect depth > reach(mark) + bold / 2.0
 
     if mark.element == "text" {
@@ -144,11 +148,18 @@ fn overlap(one: Area, other: Area) -> Bool {
     and other.top < one.bottom
 }
 
-// How light a color looks in black and white, from 0 to 1.
+// How light a color looks, from 0 to 1.
 fn lightness(name: Str) -> F64 {
   color = colors.parse(name) else panic("not a color")
   expect color.alpha() == 255
   color.to_oklab().0
+}
+
+// How light it looks once a black-and-white printer has made it gray.
+fn printed_lightness(name: Str) -> F64 {
+  color = colors.parse(name) else panic("not a color")
+  gray = u8((30 * Int(color.red()) + 59 * Int(color.green()) + 11 * Int(color.blue())) / 100)
+  colors.rgb(gray, gray, gray).to_oklab().0
 }
 
 fn of_class(all: [Mark], class: Str) -> List<Mark> {

@@ -30,9 +30,12 @@ fn Shade.read(text: Str) -> Shade? {
   Shade { rgb: Rgb(try digits.parse_digits(16)) }
 }
 
+fn Shade.channels(self) -> (u8, u8, u8) { (u8(@rgb >> 16), u8.wrap(@rgb >> 8), u8.wrap(@rgb)) }
+
 // In Oklab, equal distances look about equally different, and black to white is 1.
 fn Shade.oklab(self) -> (F64, F64, F64) {
-  colors.rgb(u8(@rgb >> 16), u8.wrap(@rgb >> 8), u8.wrap(@rgb)).to_oklab()
+  (red, green, blue) = @channels()
+  colors.rgb(red, green, blue).to_oklab()
 }
 
 fn Shade.lightness(self) -> F64 { @oklab().0 }
@@ -42,8 +45,12 @@ fn Shade.distance_to(self, other: Shade) -> F64 {
   (one.0 - two.0).hypot(one.1 - two.1).hypot(one.2 - two.2)
 }
 
-// True if white shows on it better than black does.
-pub fn Shade.is_dark(self) -> Bool { @lightness() < 0.5 }
+// True if a black-and-white printer makes it a gray that looks nearer to black than to white. These
+// are PostScript's weights, by which a bright red is much darker than it looks in color.
+pub fn Shade.is_dark(self) -> Bool {
+  (red, green, blue) = @channels()
+  (30 * Int(red) + 59 * Int(green) + 11 * Int(blue)) / 100 < 100
+}
 
 pub Shades is Shown {
   fn text(self) -> Text { "{@top},{@left},{@right}" }
