@@ -83,6 +83,8 @@ In rules 10 and 11:
   counts as well as lightness.
   - A shade within 0.3 of the bold edges' `#1d2433` is too dark for any sheet (rules 8 and 9). The
     darkest grey that's allowed is `757575`.
+  - From size 11, the key's bold edges are under 1 mm thick, and hue doesn't help them to show. So
+    there each shade has to be 0.3 lighter than they are, which pure blue isn't (rule 9).
   - Two shades within 0.04 of each other are too alike for the key and the steps (rule 5). The
     puzzle alone can have them.
   - `--grade` with no named file makes no sheet, so it takes any three colours.

@@ -262,19 +262,30 @@ fn channel_gap(one: Str, other: Str) -> Int {
 }
 
 test "in any shades that are allowed, the faces differ and bold edges show" (shades: Shades) {
-  if shades.too_dark() is not none or shades.too_alike() is not none { return }
+  is_thin = each(false, true)
+  if shades.too_dark(is_thin) is not none or shades.too_alike() is not none { return }
 
   all = marks(sheet.key_sheet(Puzzle.from_seed(Hexagon { size: 1 }, 0), 0, none, shades))
   bold = of_class(all, "bold")[0].get("stroke")
   fills = of_class(all, "diamonds").map(path => copy path.get("fill"))
   for at, fill in fills {
-    expect lightness(fill) - lightness(bold) >= 0.14 and channel_gap(fill, bold) >= 64
+    expect lightness(fill) - lightness(bold) >= if is_thin { 0.3 } else { 0.14 }
+    expect channel_gap(fill, bold) >= 64
     expect fills[..at].all(other => channel_gap(fill, other) >= 8)
   }
 }
 
 test "no color is refused as too dark if it's 0.3 lighter than the bold edges" (shade: Shade) {
   if lightness("{shade}") - lightness("#1d2433") >= 0.3 {
-    expect Shades { top: shade, left: shade, right: shade }.too_dark() is none
+    expect Shades { top: shade, left: shade, right: shade }.too_dark(each(false, true)) is none
+  }
+}
+
+test "bold edges count as thin if they're drawn under 1 mm thick" {
+  hexagon = Hexagon { size: each(1..=max_size) }
+  bold = of_class(marks(sheet.puzzle_sheet(hexagon, Set(), 0)), "bold")
+  for path in bold {
+    expect (path.line_width() < units_per_mm)
+      == (path.is_in_hexagon() and sheet.has_thin_edges(hexagon))
   }
 }

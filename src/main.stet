@@ -218,7 +218,9 @@ fn read_options() -> Options {
 // examples, which have bold edges but no cubes.
 fn check_shades(options: Options) {
   draws_cubes = options.asks_for(:key) or options.asks_for(:steps)
-  if (draws_cubes or options.asks_for(:puzzle)) and options.shades.too_dark() is some(shade) {
+  is_thin = draws_cubes and sheet.has_thin_edges(Hexagon { size: options.size })
+  if (draws_cubes or options.asks_for(:puzzle))
+      and options.shades.too_dark(is_thin) is some(shade) {
     problem = system.unquoted_line("{shade} is too dark for the bold edges to show")
     fail cli.invalid("cubes", "--shades {problem}; choose a lighter colour")
   }

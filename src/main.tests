@@ -453,6 +453,15 @@ test "a shade that would hide the bold edges is refused for any sheet" with scen
   )
 }
 
+test "a deep, vivid shade is only refused for a key whose bold edges are thin" with scenarios {
+  deep = each("0000ff", "008000")
+  shades = "--shades ffff00,ff0000,{deep}"
+  expect_shades_refused(
+    "--size {each(11, 30)} {shades} --key k.svg",
+    "#{deep} is too dark for the bold edges to show; choose a lighter colour",
+  )
+}
+
 test "shades that look like one are refused for the key and the steps" with scenarios {
   (shades, pair) = each(
     ("deb887,deb887,deb887", "#deb887 and #deb887"),
@@ -471,6 +480,9 @@ test "shades are accepted if they spoil no sheet that's made" with scenarios {
   arguments = each(
     "000000,000000,000000 --grade",
     "deb887,deb887,deb887",
+    "ffff00,ff0000,0000ff --size 10 --key k.svg",
+    "ffff00,ff0000,0000ff --size 11",
+    "ffff00,ff0000,757575 --size 11 --key k.svg",
     "ffffff,f1f1f1,757575 {sheets}",
     "ffff00,ff0000,0000ff {sheets}",
     "008000,ffffff,ffa500 {sheets}",

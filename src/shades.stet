@@ -82,9 +82,13 @@ pub fn Shades.is_only_top_pale(self) -> Bool {
   @top.lightness() >= max(0.8, max(@left.lightness(), @right.lightness()) + 0.1)
 }
 
-// Returns a shade that would hide the bold edges. Even black is near enough to the ink for that.
-pub fn Shades.too_dark(self) -> Shade? {
-  [@top, @left, @right].first_where(shade => shade.distance_to(ink) < 0.3)
+// Returns a shade that would hide the bold edges. Even black is near enough to the ink for that. A
+// different hue is enough to show a thick line, but a thin one needs a lighter ground.
+pub fn Shades.too_dark(self, has_thin_edges: Bool) -> Shade? {
+  [@top, @left, @right].first_where(shade => {
+    gap = if has_thin_edges { shade.lightness() - ink.lightness() } else { shade.distance_to(ink) }
+    gap < 0.3
+  })
 }
 
 // Returns two shades that would look like one, so that the cubes wouldn't appear. The limit is

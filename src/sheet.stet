@@ -107,6 +107,9 @@ pub fn steps_sheet(
     """)
 }
 
+// True if the bold edges in the hexagon are under 1 mm thick. Those in the examples never are.
+pub fn has_thin_edges(hexagon: Hexagon) -> Bool { hexagon.size > 10 }
+
 // Lines shrink with the drawing, but none may come out thinner than 0.15 mm, or it wouldn't print.
 fn pens_for(hexagon: Hexagon) -> Pens {
   thinnest_on_page = 6  // This is 0.15 mm, in tenths of the page's unit.
