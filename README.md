@@ -11,6 +11,7 @@ Build it with `stet release -o out/cubes`, and then:
     out/cubes --size 4 --seed 7 --out /dev/null --key key.svg    # just the key to an old sheet
     out/cubes --level medium --out puzzle.svg --steps steps.svg  # a level, with a worked solution
     out/cubes --size 4 --seed 20 --grade                         # how hard is an old sheet?
+    out/cubes --shades fff9c4,8fd694,e06666 -o p.svg -k k.svg    # in yellow, green and red
 
 Each SVG is one page, for A4 or Letter paper, with its size and seed at the foot. The size is the
 number of edges along a side of the hexagon, from 1 to 30. Sizes 3 to 6 suit a pencil, and typically
@@ -39,6 +40,22 @@ has the exact rules.
 - `--steps FILE` saves the key with its diamonds numbered in the order of solving, at sizes 1 to 8.
   A trial's number is ringed, and a dot marks the triangle that was tried.
 
+## Choosing the shades
+`--shades TOP,LEFT,RIGHT` matches the sheets to the crayons or diamonds on the table. It gives the
+colours of a cube's top, left face and right face, for the key, the steps and the puzzle's small
+examples. Each is six hexadecimal digits, in either case, with commas between and no spaces. A `#`
+before each is optional, and needs quotes in a shell: `--shades '#FFF9C4,#8FD694,#E06666'`. The
+default is `fdf0c8,eda55c,5f8fb8`. The shades don't change the puzzle, its level or its steps.
+
+Colours are used exactly as given, so those that would spoil a sheet are refused, with exit code 2:
+- One that's too dark for the bold edges to show, such as black, navy or dark brown. On a key above
+  size 10, so are deep colours such as pure blue. Choose a lighter tint.
+- Two that are too alike for the cubes to show, on the key or the steps.
+
+NOTES.md has the limits. They assume a colour printer: in black and white, two hues can come out as
+one grey, and a deep one can hide a bold edge. The numbers show either way, as they're white on dark
+shades.
+
 ## What's proved
 For every size and seed, a puzzle that the program makes has the size that was asked for, and:
 - In its key, every small triangle belongs to exactly one diamond.
@@ -63,12 +80,12 @@ src/moves.stet states the moves and the levels, on the program's grid.
 It's also proved that:
 - Making a puzzle never overflows or panics, unless memory runs out. Once the cubes are stacked,
   choosing the bold edges always finishes.
-- A run chooses one seed, and hands each sheet that seed, its puzzle and any level that was asked
-  for. The key and the steps are only drawn if they're asked for.
+- A run chooses one seed, and hands each sheet that seed, its puzzle, the shades and any level that
+  was asked for. The key and the steps are only drawn if they're asked for.
 - The search for a level gives the first seed that has it, and gives up only if none that it may
   try does. That it starts at `--seed` is only tested. A fresh seed is below a million.
-- The puzzle's SVG depends on nothing but the size, the seed and level at its foot, and which edges
-  are bold. So the order in which they were chosen doesn't show.
+- The puzzle's SVG depends on nothing but the size, the seed and level at its foot, the shades, and
+  which edges are bold. So the order in which they were chosen doesn't show.
 - The thickness that's chosen for bold edges is at least three times that of the other lines, and at
   most a fifth of an edge's length. That the sheets are drawn with it is only tested.
 
@@ -83,21 +100,25 @@ They rely on the claims of Stet's own libraries.
   rings and dots back from eight sheets, and replay them in a separate flat model of the moves. That
   model also replays and grades over 150 puzzles of sizes 1 to 8 before they're drawn. That solving
   always finishes, and the grade's printed line, are only tested too.
+- **The chosen shades:** how they're read, which are refused, and that each diamond has its
+  direction's colour. Tests read all three sheets back with generated colours, and check that the
+  numbers show in black and white. The limits on dark and alike colours were judged on a screen.
 - **The rules on the sheets,** word for word, and that each small example fits its caption.
 - **That the puzzle gives nothing else away.** Its file is a blank sheet but for the seed and the
   bold edges, which are written in the grid's order.
 - **That a reader can see it all,** on the puzzle and the key at every size from 1 to 30. The whole
   hexagon is there and nothing is cropped, every line is at least 0.15 mm thick when printed at full
   scale, and bold edges are thick, dark and on top. Each size is tried with one seed, and its puzzle
-  again with every edge bold. The shades differ in black and white. These tests work from the SVG's
-  numbers and guess the width of text. None runs a real viewer. The steps get the same tests at
-  sizes 1 to 8, and each number has to be dark, no smaller than the foot's type, and clear of every
-  line.
+  again with every edge bold. The usual shades differ in black and white. These tests work from the
+  SVG's numbers and guess the width of text. None runs a real viewer. The steps get the same tests
+  at sizes 1 to 8, and each number has to stand out on its shade, be no smaller than the foot's
+  type, and be clear of every line.
 - **That the key is a true picture of stacked cubes,** which is compared with a model in three
   dimensions up to size 4, and how full the room is.
 - **That a seed makes the puzzle that it always has.** Over 200 are pinned, of every size, with
   seeds up to the largest. Some at each size are pinned with their keys: byte for byte up to size
-  10, and above that in all but the thickness of the hexagon's lines.
+  10, and above that in all but the thickness of the hexagon's lines. So are the steps for one seed
+  at each of their sizes.
 - **That stacking the cubes finishes.** It looks for each nook at random, so it has no fixed limit.
 - **The command line,** and that each sheet goes to the right file, whether by its name, a link or a
   redirected stream. Sizes outside 1 to 30 are drawn at random, and must leave every file alone.
