@@ -71,26 +71,30 @@ works.
 For every puzzle that it solves:
 - Each step follows from the bold edges and the steps before it, by the move that it names, and is a
   trial only if no move is forced. The steps stop only when neither move is left.
-- Each step places a different diamond of the key, and they place them all unless it's expert.
-- Any solver who goes on until no move is left finds the same level and the same count of forced
-  moves, in whatever order they make the moves.
+- Each step places a different diamond of the key. Unless the puzzle is expert, they place them all.
+- The level is the same in whatever order a solver makes the moves. So is the number of diamonds
+  that forced moves alone can place.
 
 src/moves.stet states the moves and the levels, on the program's grid.
 
 It's also proved that:
-- Making a puzzle never overflows or panics, unless memory runs out. Once the cubes are stacked,
-  choosing the bold edges always finishes.
-- A run chooses one seed, and hands each sheet that seed, its puzzle, the shades and any level that
-  was asked for. The key and the steps are only drawn if they're asked for.
-- The search for a level gives the first seed that has it, and gives up only if none that it may
-  try does. That it starts at `--seed` is only tested. A fresh seed is below a million.
-- The puzzle's SVG depends on nothing but the size, the seed and level at its foot, the shades, and
-  which edges are bold. So the order in which they were chosen doesn't show.
+- Making a puzzle from its seed never crashes, unless memory runs out. Once the cubes are stacked,
+  choosing the bold edges always finishes. That solving and drawing never crash is only tested.
+- Every sheet of a run is handed the same puzzle, with its seed, the shades and any level that was
+  asked for. The key and the steps are only drawn if they're asked for.
+- Without `--level`, the puzzle is made from `--seed`, if it's given. A fresh seed is below a
+  million, even with `--level`.
+- Given a range of seeds, the search finds the first that's graded at the wanted level, if there is
+  one. It's only tested that `--level` gives it the 1,000 seeds from `--seed` on, and that the
+  puzzle that it grades is the one on the sheets.
+- The puzzle's SVG depends only on its size, seed, level, shades and bold edges. So it doesn't show
+  the order in which the bold edges were chosen.
 - The thickness that's chosen for bold edges is at least three times that of the other lines, and at
-  most a fifth of an edge's length. That the sheets are drawn with it is only tested.
+  most a fifth of an edge's length.
 
-The proofs stop at the drawing: none says that a sheet shows what it was handed, or that it's saved.
-They rely on the claims of Stet's own libraries.
+The proofs start after the command line is read, and stop at the drawing. None says that the options
+are read correctly, that a sheet shows what it was handed, in the chosen colours and thicknesses, or
+that it's saved. They rely on the claims of Stet's own libraries.
 
 ## What's only tested
 - **The drawing.** Tests read puzzles and keys up to size 6 back from the SVG, solve them again with
