@@ -42,3 +42,38 @@ an owner could have wanted it.
    `--out /dev/null --key /dev/null --steps s.svg` exits with 2, and saves no steps.
 7. **Should a malformed option be refused even if it's given again?** `--shades bad --shades
    fff9c4,8fd694,e06666` exits with 0, though the ticket refuses a value in any other form.
+
+## 2027-01-08, a second review, at f3983af
+No bug was found. This one looked where the first didn't, and used the release build.
+
+### What was tried
+- **One answer and no spare edge, above size 5.** A separate flat solver read 379 puzzles of sizes 6
+  to 16 from the SVG, 15 or more of them expert. Each had only its key as an answer, and a second
+  tiling without any one bold edge. Above size 16, this wasn't tried.
+- **Rare levels and slow seeds.** Seeds 0 to 9,999 were graded at each size from 3 to 8, with no
+  crash. The longest wait for a level was 123 seeds, of the 1,000 allowed. Each of 100 puzzles of
+  size 30 took under a second.
+- **Old sheets.** 140 puzzles and their keys, of every size, matched an early build, 43407c5: byte
+  for byte up to size 10, and above that in all but the thickness of the lines.
+- **Printing.** Chromium printed six sheets to PDF, each on one Letter page at full scale. The steps
+  of size 8 still fit in a wider font, DejaVu Sans, even with three digits in a ring. Nothing was
+  printed on paper.
+- **Stopping a run.** 196 runs were ended by SIGINT, SIGTERM or SIGKILL. Each left every sheet
+  whole, either old or new, and no stray file was there at the end.
+- **Files and options.** Joined options; names that are 255 bytes long, not UTF-8 or like an option;
+  folders, link loops, named pipes, terminals, closed streams and appending; odd ways to write a
+  seed; and shades on each side of their limits. All ran as root, so a file that the user may not
+  write wasn't tried.
+
+### For the owner to decide
+These follow the seven above. Each was seen, and the notes allow it.
+
+8. **Should `--level` say when it passes the given seed?** A leader who makes a class set with
+   `--size 4 --level hard --seed N`, for N from 1 to 30, gets only four different puzzles. Seventeen
+   of the sheets are seed 44. Only the feet show it, and README.md doesn't warn of repeats. Without
+   `--seed`, none of 50 such sets had a repeat.
+9. **Should `--grade --key` need a seed or `--out`?** With neither, `--grade --key k.svg` exits with
+   0, and replaces k.svg with the key to a fresh puzzle that's neither printed nor saved. Likewise,
+   after `--size 6 --seed 7 -o p.svg -k k.svg`, forgetting the size in `--seed 7 -o /dev/null -k
+   k.svg` replaces the right key with one of size 4. Either key can be made again from its puzzle's
+   foot.
