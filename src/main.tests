@@ -453,6 +453,26 @@ test "a shade that would hide the bold edges is refused for any sheet" with scen
   )
 }
 
+test "a deep blue that hides the bold edges is refused, though its hue differs" with scenarios {
+  expect_shades_refused(
+    "--size 10 --shades ffff00,0000e4,0000ff --out p.svg --key k.svg",
+    "#0000e4 is too dark for the bold edges to show; choose a lighter colour",
+  )
+}
+
+test "teal, brown, mid blue and dark gray are accepted" with scenarios {
+  (arguments, stdout) = each(
+    (
+      "--size 4 --shades 008080,8b4513,1565c0 --grade --steps s.svg",
+      "Size 4, seed 7: easy, forced moves place 48 of 48 diamonds\n",
+    ),
+    ("--size 10 --shades ffff00,ff0000,535353", ""),
+  )
+  with_tool(() => {
+    expect run_command("--seed 7 {arguments} --out p.svg --key k.svg") == CommandResult { stdout }
+  })
+}
+
 test "a deep, vivid shade is only refused for a key whose bold edges are thin" with scenarios {
   deep = each("0000ff", "008000")
   shades = "--shades ffff00,ff0000,{deep}"
