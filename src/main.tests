@@ -1,6 +1,7 @@
 // These tests run the real main on a simulated machine.
 import server/scenarios { CommandResult, read_file, run_command, write_file }
 import ./svg_reader { marks }
+import ./wcag { contrast }
 
 fn with_tool(scene: fn()) { scenarios.run(main, autostart: false, scene) }
 
@@ -471,6 +472,33 @@ test "teal, brown, mid blue and dark gray are accepted" with scenarios {
   with_tool(() => {
     expect run_command("--seed 7 {arguments} --out p.svg --key k.svg") == CommandResult { stdout }
   })
+}
+
+// Tries the color on each face of each sheet.
+fn expect_judged_by_contrast(color: Str) {
+  var colors: List<Text> = ["fff9c4", "8fd694", "e06666"]
+  colors[each(0..3)] = color
+  option = each("--out", "--key", "--steps")
+  with_tool(() => {
+    result = run_command("-n 1 --seed 7 --grade --shades {colors.join(",")} {option} a.svg")
+    expect result.stderr.contains("{color} is too dark") == (contrast(color, "#1d2433") < 2.0)
+
+    all = marks(read_file("a.svg") else return)
+    for bold in all.filter(mark => mark.get("class") == "bold") {
+      faces = all.filter(mark => mark.get("class") == "diamonds")
+      expect faces.all(face => contrast(face.get("fill"), bold.get("stroke")) >= 2.0)
+    }
+  })
+}
+
+test "a shade is too dark just if bold edges have under 2 to 1 on it" (red: u8, green: u8, blue: u8)
+    with scenarios {
+  expect_judged_by_contrast("#{red.hex(2)}{green.hex(2)}{blue.hex(2)}")
+}
+
+// The last two are the nearest of all colors, with 1.9999996 and 2.0000003.
+test "that holds on each side of the limit" with scenarios {
+  expect_judged_by_contrast(each("#525252", "#535353", "#773397", "#882196"))
 }
 
 test "a deep, vivid shade is only refused for a key whose bold edges are thin" with scenarios {
