@@ -1,10 +1,5 @@
 # Notes
 
-## Open question
-- Should very dark shades, such as black, navy or dark brown, be allowed? `--shades` was asked to
-  take any colours, but those hide the bold edges (rules 8 and 9), so they're refused. Allowing them
-  needs another way to draw a bold edge, and at size 30 there's no room for a pale border on one.
-
 ## Rules that must always hold
 1. In the key, every small triangle belongs to exactly one diamond.
 2. In the key, no diamond covers a bold edge, and each bold edge separates diamonds of different
@@ -34,6 +29,8 @@
     direction.
 14. Runs without `--shades`, or with `fdf0c8,eda55c,5f8fb8`, give the sheets that they always have,
     byte for byte.
+15. No sheet is made with a shade on which the bold edges have less than 2 to 1 contrast, by the
+    WCAG 2 ratio of relative luminance.
 
 In rules 10 and 11:
 - A diamond inside the hexagon is *open* if both its triangles are free, it covers no bold edge, and
@@ -79,16 +76,15 @@ In rules 10 and 11:
 - If the key or the steps aren't saved, an older sheet in that file stays there, beside the new
   puzzle.
 - Shades that would break a rule above are refused at once, with exit code 2, and are never
-  adjusted. Colours are compared by their distance in Oklab, where black to white is 1, and hue
-  counts as well as lightness.
-  - A shade within 0.3 of the bold edges' `#1d2433` is too dark for any sheet (rules 8 and 9). The
-    darkest grey that's allowed is `757575`.
-  - From size 11, the key's bold edges are under 1 mm thick, and hue doesn't help them to show. So
-    there each shade has to be 0.3 lighter than they are, which pure blue isn't (rule 9).
-  - Two shades within 0.04 of each other are too alike for the key and the steps (rule 5). The
-    puzzle alone can have them.
+  adjusted. Lightness and distance are measured in Oklab, where black to white is 1.
+  - A shade on which the bold edges' `#1d2433` has under 2 to 1 contrast is too dark for any sheet
+    (rule 15).
+  - From size 11, the key's bold edges are under 1 mm thick. So there each shade also has to be 0.3
+    lighter than they are (rule 9).
+  - Two shades within 0.04 of each other are too alike for the key and the steps (rule 5). Hue
+    counts as well as lightness. The puzzle alone can have them.
   - `--grade` with no named file makes no sheet, so it takes any three colours.
 - A number, its ring and its dot are white on a shade that prints as a grey below 100 of 255, such
-  as pure red or blue, and otherwise black (rule 12). That grey is 30% red, 59% green and 11% blue.
+  as pure red or teal, and otherwise black (rule 12). That grey is 30% red, 59% green and 11% blue.
 - The key says "The pale diamonds face up" only if the top's lightness is at least 0.8, and 0.1 more
   than each side's. Otherwise it says "The wide diamonds face up" (rule 8).

@@ -48,11 +48,14 @@ before each is optional, and needs quotes in a shell: `--shades '#FFF9C4,#8FD694
 default is `fdf0c8,eda55c,5f8fb8`. The shades don't change the puzzle, its level or its steps.
 
 Colours are used exactly as given, so those that would spoil a sheet are refused, with exit code 2:
-- One that's too dark for the bold edges to show, such as black, navy or dark brown. On a key above
-  size 10, so are deep colours such as pure blue. Choose a lighter tint.
+- One that's too dark: the bold edges need at least 2 to 1 contrast on it, by the WCAG 2 ratio.
+  Black, navy, purple `800080` and pure blue have less. Mid blue `1565c0` works, and so do brown
+  `8b4513`, teal `008080` and greys from `535353` up.
+- On a key above size 10, one that's too dark for its thinner bold edges, as those three crayons
+  are. There, blue `1e90ff` works, and so do greys from `757575` up.
 - Two that are too alike for the cubes to show, on the key or the steps.
 
-NOTES.md has the limits. They assume a colour printer: in black and white, two hues can come out as
+NOTES.md has every limit. They assume a colour printer: in black and white, two hues can come out as
 one grey, and a deep one can hide a bold edge. The numbers show either way, as they're white on dark
 shades.
 
@@ -106,7 +109,8 @@ that it's saved. They rely on the claims of Stet's own libraries.
   always finishes, and the grade's printed line, are only tested too.
 - **The chosen shades:** how they're read, which are refused, and that each diamond has its
   direction's colour. Tests read all three sheets back with generated colours, and check that the
-  numbers show in black and white. The limits on dark and alike colours were judged on a screen.
+  numbers show in black and white. The 2 to 1 limit is checked against a separate WCAG formula, with
+  generated colours and the nearest on each side. The other limits were judged on a screen.
 - **The rules on the sheets,** word for word, and that each small example fits its caption.
 - **That the puzzle gives nothing else away.** Its file is a blank sheet but for the seed and the
   bold edges, which are written in the grid's order.

@@ -6,6 +6,7 @@ import ./shades { Shade, Shades }
 import ./sheet
 import ./solution { Level, first_seed_of, max_solved_size }
 import ./svg_reader { Area, Mark, marks }
+import ./wcag { contrast }
 
 const page = Area { left: 0.0, top: 0.0, right: 720.0, bottom: 960.0 }
 const units_per_mm = 4.0
@@ -270,7 +271,8 @@ test "in any shades that are allowed, the faces differ and bold edges show" (sha
   fills = of_class(all, "diamonds").map(path => copy path.get("fill"))
   for at, fill in fills {
     expect lightness(fill) - lightness(bold) >= if is_thin { 0.3 } else { 0.14 }
-    expect channel_gap(fill, bold) >= 64
+    expect contrast(fill, bold) >= 2.0
+    if is_thin { expect channel_gap(fill, bold) >= 64 }
     expect fills[..at].all(other => channel_gap(fill, other) >= 8)
   }
 }

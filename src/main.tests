@@ -445,7 +445,7 @@ test "good shades aren't blamed for another mistake" with scenarios {
 
 test "a shade that would hide the bold edges is refused for any sheet" with scenarios {
   var colors: List<Text> = ["fff9c4", "8fd694", "e06666"]
-  dark = each("000000", "1d2433", "000080", "747474")
+  dark = each("000000", "1d2433", "000080", "525252", "0000ff", "800080")
   colors[each(0..3)] = dark
   outputs = each("", "--grade --out p.svg", "--grade --key k.svg", "--grade --steps s.svg")
   expect_shades_refused(
@@ -501,8 +501,8 @@ test "that holds on each side of the limit" with scenarios {
   expect_judged_by_contrast(each("#525252", "#535353", "#773397", "#882196"))
 }
 
-test "a deep, vivid shade is only refused for a key whose bold edges are thin" with scenarios {
-  deep = each("0000ff", "008000")
+test "a fairly dark shade is only refused for a key whose bold edges are thin" with scenarios {
+  deep = each("1565c0", "008000", "747474")
   shades = "--shades ffff00,ff0000,{deep}"
   expect_shades_refused(
     "--size {each(11, 30)} {shades} --key k.svg",
@@ -528,11 +528,12 @@ test "shades are accepted if they spoil no sheet that's made" with scenarios {
   arguments = each(
     "000000,000000,000000 --grade",
     "deb887,deb887,deb887",
-    "ffff00,ff0000,0000ff --size 10 --key k.svg",
-    "ffff00,ff0000,0000ff --size 11",
+    "ffff00,ff0000,1565c0 --size 10 --key k.svg",
+    "ffff00,ff0000,1565c0 --size 11",
     "ffff00,ff0000,757575 --size 11 --key k.svg",
+    "ffff00,ff0000,1e90ff --size 11 --key k.svg",
     "ffffff,f1f1f1,757575 {sheets}",
-    "ffff00,ff0000,0000ff {sheets}",
+    "ffff00,ff0000,1565c0 {sheets}",
     "008000,ffffff,ffa500 {sheets}",
     "e8c9a0,deb887,c9a070 {sheets}",  // These are three woods.
     "ff8080,60c060,80a8ff {sheets}",  // These differ in hue, and hardly in lightness.

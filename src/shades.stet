@@ -45,6 +45,20 @@ fn Shade.distance_to(self, other: Shade) -> F64 {
   (one.0 - two.0).hypot(one.1 - two.1).hypot(one.2 - two.2)
 }
 
+// This is WCAG 2's relative luminance.
+fn Shade.luminance(self) -> F64 {
+  (red, green, blue) = @channels()
+  0.2126 * light(red) + 0.7152 * light(green) + 0.0722 * light(blue)
+}
+
+fn light(channel: u8) -> F64 { colors.srgb_to_linear(F64(channel) / 255.0) }
+
+// This is WCAG 2's ratio, which runs from 1 to 21.
+fn Shade.contrast_with(self, other: Shade) -> F64 {
+  (one, two) = (@luminance(), other.luminance())
+  (max(one, two) + 0.05) / (min(one, two) + 0.05)
+}
+
 // True if a black-and-white printer makes it a gray that looks nearer to black than to white. These
 // are PostScript's weights, by which a bright red is much darker than it looks in color.
 pub fn Shade.is_dark(self) -> Bool {
@@ -82,12 +96,10 @@ pub fn Shades.is_only_top_pale(self) -> Bool {
   @top.lightness() >= max(0.8, max(@left.lightness(), @right.lightness()) + 0.1)
 }
 
-// Returns a shade that would hide the bold edges. Even black is near enough to the ink for that. A
-// different hue is enough to show a thick line, but a thin one needs a lighter ground.
+// Returns a shade that would hide the bold edges. A thin line needs a lighter ground than a thick.
 pub fn Shades.too_dark(self, has_thin_edges: Bool) -> Shade? {
   [@top, @left, @right].first_where(shade => {
-    gap = if has_thin_edges { shade.lightness() - ink.lightness() } else { shade.distance_to(ink) }
-    gap < 0.3
+    shade.contrast_with(ink) < 2.0 or has_thin_edges and shade.lightness() - ink.lightness() < 0.3
   })
 }
 
