@@ -205,6 +205,15 @@ test "a level is found from the seed on, and 0 follows the largest seed" with sc
   })
 }
 
+test "a leader is told when the level moves on from the seed" with scenarios {
+  with_tool(() => {
+    expect run_command("--size 4 --level hard --seed 14 --grade") == CommandResult {
+      stdout: "Size 4, seed 44: hard, forced moves place 21 of 48 diamonds\n",
+      stderr: "cubes: seed 14 isn't hard, so this is seed 44\n",
+    }
+  })
+}
+
 fn seed_at_foot(svg: Str) -> u64 {
   (_, some(rest)) = svg.cut_text(", seed ") else panic("no seed on the sheet")
   rest.cut(',').0.to_u64() else panic("the seed isn't a number")
