@@ -219,6 +219,18 @@ fn seed_at_foot(svg: Str) -> u64 {
   rest.cut(',').0.to_u64() else panic("the seed isn't a number")
 }
 
+test "a sheet has the seed that was given, or else one line says which it has" (seed: u64)
+    with scenarios {
+  set_time_limit(120s)
+  level = each("easy", "medium", "hard")
+  with_tool(() => {
+    made = run_command("-n 3 --seed {seed} --level {level}")
+    found = seed_at_foot(made.stdout)
+    note = "cubes: seed {seed} isn't {level}, so this is seed {found}\n"
+    expect made.exit_code == 0 and made.stderr == if found == seed { "" } else { note }
+  })
+}
+
 test "with a level, the sheets are those of the seed at their foot, but for its name"
     with scenarios {
   level = each("easy", "medium", "hard")
