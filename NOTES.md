@@ -57,6 +57,9 @@ In rules 10 and 11:
   takes any unsigned 64-bit number.
 - `--level` makes the first puzzle of that level from `--seed` on, and 0 follows the largest seed.
   If 1,000 seeds in a row fail, it says so and exits with 1, saving nothing.
+- If it moves on from a given `--seed`, a line on standard error says so, before anything is saved.
+  That line is left out if it would land in a sheet's file or pipe, as with `> a.svg 2>&1` (rule
+  14). A terminal always gets it.
 - Each sheet's foot gives the level only with `--level`. The steps always name it, under the title.
 - `--grade` prints its line in place of the puzzle, and sheets with named files are still saved. The
   count is of the diamonds that are placed before any trial.

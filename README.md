@@ -35,6 +35,9 @@ has the exact rules.
 - `--level easy`, `medium` or `hard` makes the first puzzle of that level from `--seed` on, or a
   fresh one, at sizes 3 to 8. The foot gives the level, and the seed that makes it again without
   `--level`. The search usually takes under a second, and gives up after 1,000 seeds.
+- **For a class set, leave out `--seed`.** Nearby seeds often lead to the same puzzle of a level. If
+  the seed that you gave has another level, a line on standard error says so:
+  `cubes: seed 14 isn't hard, so this is seed 44`.
 - `--grade` prints a line in place of the puzzle, at sizes 1 to 8, such as "Size 4, seed 20: medium,
   forced moves place 24 of 48 diamonds". Sheets with named files are still saved.
 - `--steps FILE` saves the key with its diamonds numbered in the order of solving, at sizes 1 to 8.

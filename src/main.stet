@@ -74,6 +74,9 @@ fn Options.path(self, output: Output) -> Path? {
   }
 }
 
+// Returns a path by which to ask what file an output goes to, even if it's printed.
+fn Options.place(self, output: Output) -> Path { @path(output) else "/dev/stdout" }
+
 fn Options.place_name(self, output: Output) -> Literal {
   match output {
     :puzzle if @out is not none => "--out"
@@ -87,13 +90,18 @@ fn Options.place_name(self, output: Output) -> Literal {
 // be in a file too, as with `--key a.svg > a.svg`.
 fn Options.earlier_in_file_of(self, output: Output) -> Output? {
   for earlier in Output.all[..Int(output)] {
-    if @asks_for(earlier)
-        and io.is_same_file(@path(earlier) else "/dev/stdout", @path(output) else "/dev/stdout") {
-      return earlier
-    }
+    if @asks_for(earlier) and io.is_same_file(@place(earlier), @place(output)) { return earlier }
   }
 
   none
+}
+
+// True if a line on standard error would end up in a sheet, as with `> a.svg 2>&1`. A bad path is
+// reported at its turn to be saved.
+fn Options.shares_sheet_with_stderr(self) -> Bool {
+  not Terminal.is_terminal(:error) and [Output.puzzle, :key, :steps].any(output => {
+    @asks_for(output) and (io.is_same_file(@place(output), "/dev/stderr") catch _ { false })
+  })
 }
 
 type OneFile { earlier: Output, later: Output }
@@ -155,6 +163,12 @@ fn run(options: Options, tries: Tries) {
   seed = choose_seed(options, tries)
   puzzle = Puzzle.from_seed(hexagon, seed)
   level = options.level?.level
+  if level is some(wanted)
+      and options.seed is some(given)
+      and seed != given
+      and not options.shares_sheet_with_stderr() {
+    Log.line("cubes: seed {given} isn't {wanted}, so this is seed {seed}")
+  }
 
   // Saving a sheet can part two names of one file, as in `--out a --key /dev/stdout > a`. It can
   // also make the file that they both name. So they're compared at the start, and again at each

@@ -192,16 +192,22 @@ test "a size that can't be solved is refused with the range that can" with scena
 
 test "a level is found from the seed on, and 0 follows the largest seed" with scenarios {
   set_time_limit(120s)
-  (arguments, line) = each(
-    ("-n 4 --seed 20 --level medium", "Size 4, seed 20: medium, forced moves place 24 of 48"),
-    ("-n 7 --seed 972 --level hard", "Size 7, seed 977: hard, forced moves place 48 of 147"),
+  (arguments, line, stderr) = each(
+    ("-n 4 --seed 20 --level medium", "Size 4, seed 20: medium, forced moves place 24 of 48", ""),
+    (
+      "-n 7 --seed 972 --level hard",
+      "Size 7, seed 977: hard, forced moves place 48 of 147",
+      "cubes: seed 972 isn't hard, so this is seed 977\n",
+    ),
     (
       "-n 8 --seed 18446744073709551615 --level easy",
       "Size 8, seed 7: easy, forced moves place 192 of 192",
+      "cubes: seed 18446744073709551615 isn't easy, so this is seed 7\n",
     ),
   )
   with_tool(() => {
-    expect run_command("{arguments} --grade") == CommandResult { stdout: "{line} diamonds\n" }
+    expect run_command("{arguments} --grade")
+      == CommandResult { stdout: "{line} diamonds\n", stderr }
   })
 }
 
@@ -240,7 +246,9 @@ test "with a level, the sheets are those of the seed at their foot, but for its 
     seed = seed_at_foot(made.stdout)
     (plain, named) = (">Size 3, seed {seed}<", ">Size 3, seed {seed}, {level}<")
     (puzzle, key) = expected_sheets(3, seed)
-    expect made == CommandResult { stdout: puzzle.replace(plain, named) }
+    is_moved = not arguments.is_empty() and seed != 100
+    stderr = if is_moved { "cubes: seed 100 isn't {level}, so this is seed {seed}\n" } else { "" }
+    expect made == CommandResult { stdout: puzzle.replace(plain, named), stderr }
     expect read_file("k.svg") == key.replace(plain, named)
     expect run_command("-n 3 --seed {seed} --grade").stdout.contains(": {level},")
     expect seed < 1_000_000

@@ -37,6 +37,23 @@ cmp key.svg both.svg
 grep -q "standard output is the same file as --key, so the grade wasn't printed" err
 "$PROGRAM" --size 5 --seed 7 --grade --out /dev/stdout 2> err | cmp puzzle.svg -
 
+# The note that --level moved on never gets into a sheet. It can share a file with the grade.
+moved='--size 4 --level hard --seed 14'
+note="cubes: seed 14 isn't hard, so this is seed 44"
+"$PROGRAM" $moved --key hard-key.svg --steps hard-steps.svg > hard.svg 2> err
+test "$(cat err)" = "$note"
+"$PROGRAM" $moved > both.svg 2>&1
+cmp hard.svg both.svg
+"$PROGRAM" $moved --key /dev/stderr 2> both.svg > printed.svg
+cmp hard-key.svg both.svg
+"$PROGRAM" $moved --steps /dev/stderr 2>&1 > printed.svg | cmp hard-steps.svg -
+"$PROGRAM" $moved --grade > both 2>&1
+test "$(head -n 1 both)" = "$note"
+
+# A note that can't be written changes nothing.
+"$PROGRAM" $moved > printed.svg 2>&-
+cmp hard.svg printed.svg
+
 code=0
 "$PROGRAM" --size 0 2> err || code=$?
 test "$code" = 2
