@@ -428,6 +428,14 @@ test "the shades combine with the other options, and only the fills change" with
   })
 }
 
+test "the key doesn't call vivid yellow tops pale, beside pale sides" with scenarios {
+  with_tool(() => {
+    expect run_command("--size 4 --seed 7 --shades ffff00,ffb6c1,add8e6 --grade --key k.svg")
+      == CommandResult { stdout: "Size 4, seed 7: easy, forced moves place 48 of 48 diamonds\n" }
+    expect saved_sheet("k.svg").contains("The wide diamonds face up.")
+  })
+}
+
 test "the usual shades give the usual sheets" with scenarios {
   (puzzle, key) = expected_sheets(5, 21)
   files = "--out p.svg --key k.svg --steps s.svg"
