@@ -255,12 +255,26 @@ test "the key only calls the tops pale if they're the pale ones" {
     ("ffffff,ff0000,ffff00", "wide"),
     ("ff0000,008000,0000ff", "wide"),
   )
-  shades = Shades.read(colors) else panic("not shades")
+  expect_tops_called(word, Shades.read(colors) else panic("not shades"))
+}
+
+fn expect_tops_called(word: Str, shades: Shades) {
   key = key_sheet(Puzzle.from_seed(Hexagon { size: 1 }, 0), 0, none, shades)
   expect lines_of_text(key)[2]
     == "The {word} diamonds face up. Every bold edge is a fold between two faces."
 
   // The top is the only one that's wider than it's tall.
   wide = paths(key, "diamonds").filter(path => path.area().width() > path.area().height())
-  expect wide.map(path => copy path.get("fill")) == ["#{colors[..6]}"]
+  expect wide.map(path => copy path.get("fill")) == ["{shades.top}"]
+}
+
+test "whichever faces have chosen shades, the key calls the tops wide" (chosen: Shades) {
+  Shades { top, left, right } = usual_shades
+  shades = Shades {
+    top: each(chosen.top, top, left, right),
+    left: each(chosen.left, top, left, right),
+    right: each(chosen.right, top, left, right),
+  }
+
+  expect_tops_called(if "{shades}" == "#fdf0c8,#eda55c,#5f8fb8" { "pale" } else { "wide" }, shades)
 }
