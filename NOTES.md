@@ -89,5 +89,5 @@ In rules 10 and 11:
   - `--grade` with no named file makes no sheet, so it takes any three colours.
 - A number, its ring and its dot are white on a shade that prints as a grey below 100 of 255, such
   as pure red or teal, and otherwise black (rule 12). That grey is 30% red, 59% green and 11% blue.
-- The key says "The pale diamonds face up" only if the top's lightness is at least 0.8, and 0.1 more
-  than each side's. Otherwise it says "The wide diamonds face up" (rule 8).
+- The key says "The pale diamonds face up" only with the usual three shades, in their usual order.
+  Otherwise it says "The wide diamonds face up" (rule 8).

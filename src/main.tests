@@ -407,7 +407,8 @@ fn diamonds_in(svg: Str, color: Str) -> Int {
   marks(svg).filter(mark => mark.get("fill") == color).sum(path => path.shapes().size)
 }
 
-test "the shades combine with the other options, and only the fills change" with scenarios {
+test "the shades combine with the other options, and only the fills and one word change"
+    with scenarios {
   arguments = "--size 4 --seed 20 --level medium --grade --key k.svg --steps s.svg"
   with_tool(() => {
     expect run_command(arguments).exit_code == 0
@@ -421,6 +422,7 @@ test "the shades combine with the other options, and only the fills change" with
           .replace("#fdf0c8", "#fff9c4")
           .replace("#eda55c", "#8fd694")
           .replace("#5f8fb8", "#e06666")
+          .replace("The pale diamonds", "The wide diamonds")
       for color in ["#fff9c4", "#8fd694", "#e06666"] {
         expect diamonds_in(saved_sheet(name), color) == 16
       }

@@ -91,11 +91,6 @@ pub fn Shades.for_direction(self, direction: Axis) -> Shade {
   }
 }
 
-// True if a reader would take "the pale diamonds" to mean the tops, and no others.
-pub fn Shades.is_only_top_pale(self) -> Bool {
-  @top.lightness() >= max(0.8, max(@left.lightness(), @right.lightness()) + 0.1)
-}
-
 // Returns a shade that would hide the bold edges. A thin line needs a lighter ground than a thick.
 pub fn Shades.too_dark(self, has_thin_edges: Bool) -> Shade? {
   [@top, @left, @right].first_where(shade => {

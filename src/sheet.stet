@@ -60,7 +60,7 @@ pub fn key_sheet(
   pens = pens_for(hexagon)
   faces = picture.diamonds(puzzle.key.diamonds.keys(), pens, shades)
   drawing = [faces, picture.rim(hexagon, pens), bold_edges(hexagon, puzzle.clues, pens)]
-  tops = if shades.is_only_top_pale() { "pale" } else { "wide" }
+  tops = if shades == usual_shades { "pale" } else { "wide" }
   page("Diamonds That Become Cubes: Key", hexagon, seed, level, drawing, """
     <text x="360" y="88">Shade each direction differently, and a stack of cubes appears.</text>
     <text x="360" y="110">The {tops} diamonds face up. Every bold edge is a fold between two faces.</text>

@@ -246,10 +246,12 @@ test "each diamond has the color of its face on the single cube" (shades: Shades
   expect counts == [5, 3 * size * size, 3 * size * size]
 }
 
-test "the key only calls the tops pale if they're the pale ones" {
+test "the key only calls the tops pale in the usual shades" {
   (colors, word) = each(
-    ("fff9c4,8fd694,e06666", "pale"),
-    ("f4f4f4,a9c4f5,c070c0", "pale"),
+    ("#FDF0C8,eda55c,5f8fb8", "pale"),
+    ("fdf0c8,eda55c,5f8fb9", "wide"),
+    ("fff9c4,8fd694,e06666", "wide"),
+    ("f4f4f4,a9c4f5,c070c0", "wide"),
     ("5f8fb8,eda55c,fdf0c8", "wide"),
     ("eda55c,fdf0c8,5f8fb8", "wide"),
     ("ffffff,ff0000,ffff00", "wide"),
