@@ -376,6 +376,22 @@ test "a failure keeps what came before it, and stops the rest" with scenarios {
   })
 }
 
+test "when the key can't be saved, the message says that the steps weren't either" with scenarios {
+  (files, puzzle, exit_code, reason) = each(
+    ("-o p.svg -k missing/k.svg", "p.svg", 1, `"missing/k.svg": no such file or folder`),
+    ("-o a.svg -k a.svg", "a.svg", 2, "--key is the same file as --out"),
+  )
+  with_tool(() => {
+    write_file("s.svg", "old steps\n")
+    expect run_command("--seed 2 {files} --steps s.svg") == CommandResult {
+      exit_code,
+      stderr: "cubes: {reason}, so the key wasn't saved and the steps weren't saved\n",
+    }
+
+    expect read_file(puzzle) == expected_sheets(4, 2).0 and read_file("s.svg") == "old steps\n"
+  })
+}
+
 test "the puzzle's examples are in the shades that were given" with scenarios {
   svg = """
     <svg xmlns="http://www.w3.org/2000/svg" width="180mm" height="240mm" viewBox="0 0 720 960">
