@@ -392,6 +392,49 @@ test "when the key can't be saved, the message says that the steps weren't eithe
   })
 }
 
+// Each file is "" if its option is left out. What arrived is judged by the files and the output.
+fn expect_missing_outputs_named(out: Str, key: Str, steps: Str, has_grade: Bool) {
+  var arguments = if has_grade { "-n 1 --seed 0 --grade" } else { "-n 1 --seed 0" }
+  for (option, file) in [("--out", out), ("--key", key), ("--steps", steps)] {
+    if not file.is_empty() { arguments.add(" {option} {file}") }
+  }
+
+  result = run_command(arguments)
+  (puzzle_svg, key_svg) = expected_sheets(1, 0)
+  is_missing = [
+    (
+      "puzzle",
+      lacks(out, puzzle_svg) or out == "" and not has_grade and result.stdout != puzzle_svg,
+    ),
+    ("key", lacks(key, key_svg)),
+    ("steps", lacks(steps, expected_steps(1, 0))),
+    ("grade", has_grade and not result.stdout.starts_with("Size 1, seed 0: easy")),
+  ]
+
+  expect is_missing.map(((name, _)) => (name, result.stderr.contains("the {name} w"))) == is_missing
+  expect (result.exit_code != 0) == is_missing.any(output => output.1)
+}
+
+fn lacks(file: Str, svg: Str) -> Bool { not file.is_empty() and read_file(file) != svg }
+
+test "wherever the outputs go, the message names just those that didn't arrive" with scenarios {
+  [out, key, steps] = ["p", "k", "s"].map(own => each("", own, "shared", "no/a", "file/a"))
+    else panic("not three files")
+  has_grade = each(false, true)
+  with_tool(() => {
+    write_file("file", "not a folder")
+    expect_missing_outputs_named(out, key, steps, has_grade)
+  })
+}
+
+test "so it does whenever the disk fills up" with scenarios {
+  free_bytes = 500 * each(0..16)
+  with_tool(() => {
+    scenarios.main_host().edit_disk(disk => { disk.free_bytes = free_bytes })
+    expect_missing_outputs_named("p", "k", "s", has_grade: true)
+  })
+}
+
 test "the puzzle's examples are in the shades that were given" with scenarios {
   svg = """
     <svg xmlns="http://www.w3.org/2000/svg" width="180mm" height="240mm" viewBox="0 0 720 960">

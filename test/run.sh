@@ -37,6 +37,17 @@ cmp key.svg both.svg
 grep -q "standard output is the same file as --key, so the grade wasn't printed" err
 "$PROGRAM" --size 5 --seed 7 --grade --out /dev/stdout 2> err | cmp puzzle.svg -
 
+# What can't be printed is named too, with all that follows it and nothing before.
+code=0
+"$PROGRAM" --size 5 --seed 7 --key k.svg > /dev/full 2> err || code=$?
+test "$code" = 1
+grep -q "the disk is full, so the puzzle wasn't saved and the key wasn't saved$" err
+code=0
+"$PROGRAM" --size 5 --seed 7 --key k.svg --grade > /dev/full 2> err || code=$?
+test "$code" = 1
+grep -q "the disk is full, so the grade wasn't printed$" err
+cmp key.svg k.svg
+
 # The note that --level moved on never gets into a sheet. It can share a file with the grade.
 moved='--size 4 --level hard --seed 14'
 note="cubes: seed 14 isn't hard, so this is seed 44"
