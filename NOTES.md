@@ -31,6 +31,8 @@
     byte for byte.
 15. No sheet is made with a shade on which the bold edges have less than 2 to 1 contrast, by the
     WCAG 2 ratio of relative luminance.
+16. When saving fails, the message names every output that was asked for and not written, and says
+    of none that was written that it wasn't.
 
 In rules 10 and 11:
 - A diamond inside the hexagon is *open* if both its triangles are free, it covers no bold edge, and
@@ -78,6 +80,9 @@ In rules 10 and 11:
   lost.
 - If the key or the steps aren't saved, an older sheet in that file stays there, beside the new
   puzzle.
+- A sheet counts as not saved if the disk fails before confirming it, even if its file looks new.
+- If the reader of standard output has gone, as with `| head`, the run ends there by SIGPIPE, with
+  no message.
 - Shades that would break a rule above are refused at once, with exit code 2, and are never
   adjusted. Lightness and distance are measured in Oklab, where black to white is 1.
   - A shade on which the bold edges' `#1d2433` has under 2 to 1 contrast is too dark for any sheet

@@ -104,7 +104,24 @@ fn Options.shares_sheet_with_stderr(self) -> Bool {
   })
 }
 
+// Names the output that a run stopped at, and each later one that was asked for.
+fn Options.unwritten_from(self, stop: Output) -> LogLine {
+  missed = Output.all[Int(stop)..].filter(output => @asks_for(output))
+  var names = ""
+  for at, output in missed {
+    if at > 0 {
+      names.add(if at == missed.size - 1 { " and " } else { ", " })
+    }
+
+    names.add(output.unwritten)
+  }
+
+  system.unquoted_line(names)
+}
+
 type OneFile { earlier: Output, later: Output }
+
+type WriteFailed { output: Output, reason: io.Error }
 
 type LevelNotFound { level: Level, start: u64 }
 
@@ -176,9 +193,11 @@ fn run(options: Options, tries: Tries) {
   outputs = Output.all.filter(output => options.asks_for(output))
   at_start = outputs.map(output => options.earlier_in_file_of(output) catch _ { none })
   for at, output in outputs {
-    if (at_start[at] else options.earlier_in_file_of(output)) is some(earlier) {
-      fail OneFile { earlier, later: output }
+    clash = (at_start[at] else options.earlier_in_file_of(output)) catch reason {
+      fail WriteFailed { output, reason }
     }
+
+    if clash is some(earlier) { fail OneFile { earlier, later: output } }
 
     text = match output {
       :puzzle => sheet.puzzle_sheet(hexagon, puzzle.clues, seed, level, options.shades)
@@ -187,7 +206,9 @@ fn run(options: Options, tries: Tries) {
       :grade => grade_line(puzzle, seed)
     }
 
-    io.save_or_print(options.path(output), add => add(text))
+    io.save_or_print(options.path(output), add => add(text)) catch reason {
+      fail WriteFailed { output, reason }
+    }
   }
 }
 
@@ -269,13 +290,15 @@ fn command(tries: Tries) -> u8 {
     return match e {
       OneFile(clash) => {
         (earlier, later) = (options.place_name(clash.earlier), options.place_name(clash.later))
-        io.report(2, "cubes: {later} is the same file as {earlier}, so {clash.later.unwritten}")
+        unwritten = options.unwritten_from(clash.later)
+        io.report(2, "cubes: {later} is the same file as {earlier}, so {unwritten}")
       }
+      WriteFailed(write) =>
+        io.report(1, "cubes: {write.reason}, so {options.unwritten_from(write.output)}")
       LevelNotFound(search) => {
         seeds = system.unquoted_line("{tries.with_commas()} seeds in a row from {search.start}")
         io.report(1, "cubes: {seeds} made no {search.level} puzzle of size {options.size}")
       }
-      io.Error(reason) => io.report(1, "cubes: {reason}")
     }
   }
 

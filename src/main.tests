@@ -110,11 +110,18 @@ test "the help gives the range of sizes" with scenarios {
 }
 
 test "a file that can't be saved is reported" with scenarios {
-  arguments = each("--out nowhere/a.svg", "--out a.svg --key nowhere/a.svg")
+  (arguments, unwritten) = each(
+    ("--out nowhere/a.svg", "the puzzle wasn't saved"),
+    ("--out a.svg --key nowhere/a.svg", "the key wasn't saved"),
+    (
+      "--out nowhere/a.svg --key k.svg --grade",
+      "the puzzle wasn't saved, the key wasn't saved and the grade wasn't printed",
+    ),
+  )
   with_tool(() => {
     expect run_command(arguments) == CommandResult {
       exit_code: 1,
-      stderr: "cubes: \"nowhere/a.svg\": no such file or folder\n",
+      stderr: "cubes: \"nowhere/a.svg\": no such file or folder, so {unwritten}\n",
     }
   })
 }
@@ -131,8 +138,10 @@ test "the puzzle stays if its key can't be saved, and no key is saved without it
 test "a new puzzle replaces an old one even if its key's path can't be looked at" with scenarios {
   with_tool(() => {
     for name in ["a.svg", "file"] { write_file(name, "old") }
-    expect run_command("-n 2 --seed 1 --out a.svg --key file/key.svg")
-      == CommandResult { exit_code: 1, stderr: "cubes: \"file/key.svg\": it isn't a folder\n" }
+    expect run_command("-n 2 --seed 1 --out a.svg --key file/key.svg") == CommandResult {
+      exit_code: 1,
+      stderr: "cubes: \"file/key.svg\": it isn't a folder, so the key wasn't saved\n",
+    }
 
     expect read_file("a.svg") == expected_sheets(2, 1).0
   })
@@ -351,11 +360,12 @@ test "old sheets stay if the size is too large for steps" with scenarios {
 test "the steps never replace the puzzle or the key, and no grade follows" with scenarios {
   (puzzle, key) = expected_sheets(4, 7)
   (file, earlier) = each(("p.svg", "--out"), ("a.svg", "--key"))
+  unwritten = "the steps weren't saved and the grade wasn't printed"
   with_tool(() => {
     expect run_command("--size 4 --seed 7 --grade --out p.svg --key a.svg --steps {file}")
       == CommandResult {
         exit_code: 2,
-        stderr: "cubes: --steps is the same file as {earlier}, so the steps weren't saved\n",
+        stderr: "cubes: --steps is the same file as {earlier}, so {unwritten}\n",
       }
 
     expect read_file("p.svg") == puzzle and read_file("a.svg") == key
