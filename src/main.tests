@@ -445,6 +445,14 @@ test "so it does whenever the disk fills up" with scenarios {
   })
 }
 
+test "throwing away two sheets keeps the third" with scenarios {
+  with_tool(() => {
+    expect run_command("--size 4 --seed 7 --out /dev/null --key /dev/null --steps s.svg --grade")
+      == CommandResult { stdout: "Size 4, seed 7: easy, forced moves place 48 of 48 diamonds\n" }
+    expect read_file("s.svg") == expected_steps(4, 7)
+  })
+}
+
 test "the puzzle's examples are in the shades that were given" with scenarios {
   svg = """
     <svg xmlns="http://www.w3.org/2000/svg" width="180mm" height="240mm" viewBox="0 0 720 960">

@@ -37,6 +37,9 @@ cmp key.svg both.svg
 grep -q "standard output is the same file as --key, so the grade wasn't printed" err
 "$PROGRAM" --size 5 --seed 7 --grade --out /dev/stdout 2> err | cmp puzzle.svg -
 
+# A sheet and the grade can both be thrown away.
+"$PROGRAM" --out /dev/null --grade > /dev/null
+
 # What can't be printed is named too, with all that follows it and nothing before.
 code=0
 "$PROGRAM" --size 5 --seed 7 --key k.svg > /dev/full 2> err || code=$?
