@@ -78,6 +78,8 @@ In rules 10 and 11:
   and the command exits with 2. That includes links, hard links and redirected streams, as in
   `--key a.svg > a.svg`. It can't see through a pipe, so with `--key a.svg | tee a.svg` one sheet is
   lost.
+- Any number of outputs may go to /dev/null, by name, link or redirection. A closed standard output
+  isn't /dev/null, and printing to it fails.
 - If the key or the steps aren't saved, an older sheet in that file stays there, beside the new
   puzzle.
 - A sheet counts as not saved if the disk fails before confirming it, even if its file looks new.

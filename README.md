@@ -19,7 +19,7 @@ have 7 to 22 bold edges. Those take no time, and size 30 takes about a second.
 
 It exits with 2 for a wrong command line or two outputs in one file, and with 1 if it can't write a
 sheet or find a puzzle of the level. A run stops at the first output that fails, and its message
-names every one that you asked for and didn't get.
+names every one that you asked for and didn't get. Any number of them may go to /dev/null.
 
 ## Levels and worked solutions
 A *forced move* places the only diamond that fits on some triangle. A *trial* tries each diamond
@@ -135,4 +135,5 @@ that it's saved. They rely on the claims of Stet's own libraries.
 - **The command line,** and that each sheet goes to the right file, whether by its name, a link or a
   redirected stream. Sizes outside 1 to 30 are drawn at random, and must leave every file alone.
   A failure's message is compared with what arrived, for shared files, bad paths and a full disk.
+  Every mix of names, links and redirections to /dev/null is tried.
   Giving up on a level is tested with a limit of 5 seeds, as no run of 1,000 failures is known.

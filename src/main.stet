@@ -86,9 +86,15 @@ fn Options.place_name(self, output: Output) -> Literal {
   }
 }
 
+// True if it goes to /dev/null, by any route. A bad path is reported at its turn to be saved.
+fn Options.discards(self, output: Output) -> Bool {
+  io.is_same_file(@place(output), "/dev/null") catch _ { false }
+}
+
 // Returns an earlier output that goes to the same file, if that file exists now. What's printed may
-// be in a file too, as with `--key a.svg > a.svg`.
+// be in a file too, as with `--key a.svg > a.svg`. Any number of outputs can share /dev/null.
 fn Options.earlier_in_file_of(self, output: Output) -> Output? {
+  if @discards(output) { return none }
   for earlier in Output.all[..Int(output)] {
     if @asks_for(earlier) and io.is_same_file(@place(earlier), @place(output)) { return earlier }
   }
@@ -207,6 +213,8 @@ fn run(options: Options, tries: Tries) {
     }
 
     io.save_or_print(options.path(output), add => add(text)) catch reason {
+      // std/io takes /dev/null by its name, but refuses it as a device behind a link or /dev/fd/3.
+      if reason.reason is :invalid and options.discards(output) { continue }
       fail WriteFailed { output, reason }
     }
   }

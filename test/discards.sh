@@ -62,7 +62,7 @@ code=0
 test "$code" = 2
 grep -q "steps is the same file as --key, so the steps weren't saved$" err
 
-# A closed stream isn't a way to throw an output away, though the runtime puts /dev/null there.
+# A closed stream isn't a way to throw an output away, even if the runtime puts /dev/null there.
 for options in '' '--out /dev/stdout' '--out /dev/null --grade'; do
   code=0
   "$PROGRAM" $options >&- 2> err || code=$?
