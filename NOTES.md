@@ -53,6 +53,7 @@ In rules 10 and 11:
   `--level`. Any other whole number is refused at once, with exit code 2 and a message that gives
   the range for the options that were given. So is any level but `easy`, `medium` or `hard`, with
   those words. Nothing is printed, and no file is made or changed.
+- If an option is given more than once, the last one counts.
 - The hexagon always fills the same space, so its lines get thinner as the size grows, until they
   reach 0.15 mm. From size 22, the rim is no thicker than the lines inside it.
 - A new puzzle's seed is below a million, so that it's easy to copy, even with `--level`. `--seed`

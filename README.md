@@ -135,5 +135,6 @@ that it's saved. They rely on the claims of Stet's own libraries.
 - **The command line,** and that each sheet goes to the right file, whether by its name, a link or a
   redirected stream. Sizes outside 1 to 30 are drawn at random, and must leave every file alone.
   A failure's message is compared with what arrived, for shared files, bad paths and a full disk.
-  Every mix of names, links and redirections to /dev/null is tried.
-  Giving up on a level is tested with a limit of 5 seeds, as no run of 1,000 failures is known.
+  Mixes of names, links and redirections to /dev/null are tried, and so is the line about a seed
+  that lacks the level. Giving up on a level is tested with a limit of 5 seeds, as no run of 1,000
+  failures is known.

@@ -1,4 +1,5 @@
 # Reviews
+The owner has settled all nine questions below. NOTES.md has the rules as they now stand.
 
 ## 2027-01-08, at f528dbb
 No bug was found.
