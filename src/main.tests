@@ -105,6 +105,29 @@ test "so is any whole number outside it, however long" (number: Int, zeros: u8) 
   expect_size_refused("--size {digits}")
 }
 
+test "the last of a repeated option counts" with scenarios {
+  with_tool(() => {
+    expect run_command("--size 31 --seed 1 --size 4 --seed 20 --grade")
+      == CommandResult { stdout: "Size 4, seed 20: medium, forced moves place 24 of 48 diamonds\n" }
+  })
+}
+
+test "malformed shades are reported before a bad size, and that before dark or alike shades"
+    with scenarios {
+  (arguments, start) = each(
+    ("--size 31 --shades bad", "--shades must be TOP,LEFT,RIGHT"),
+    ("--size 9 --grade --shades bad", "--shades must be TOP,LEFT,RIGHT"),
+    ("--unknown --shades bad", "--shades must be TOP,LEFT,RIGHT"),
+    ("--level expert --size 31", "--size must be 3 to 8 with --level"),
+    ("--shades 000000,000000,000000 --size 9 --steps s.svg", "--size must be 1 to 8"),
+    ("--shades ffff00,ffff00,000000 --key k.svg", "--shades #000000 is too dark"),
+    ("--shades ffff00,1565c0,000000 --key k.svg --size 11", "--shades #1565c0 is too dark"),
+  )
+  with_tool(() => {
+    expect run_command(arguments).stderr.starts_with("cubes: {start}")
+  })
+}
+
 test "the help gives the range of sizes" with scenarios {
   with_tool(() => { expect run_command("--help").stdout.contains("(1 to 30)") })
 }
@@ -162,6 +185,7 @@ test "the grade is printed in place of the puzzle" with scenarios {
     ("--size 1 --seed 0", "Size 1, seed 0: easy, forced moves place 3 of 3 diamonds"),
     ("--size 4 --seed 7", "Size 4, seed 7: easy, forced moves place 48 of 48 diamonds"),
     ("--seed 20", "Size 4, seed 20: medium, forced moves place 24 of 48 diamonds"),
+    ("--size 4 --seed 62", "Size 4, seed 62: hard, forced moves place 0 of 48 diamonds"),
     ("--size 5 --seed 21", "Size 5, seed 21: hard, forced moves place 37 of 75 diamonds"),
     ("--size 7 --seed 972", "Size 7, seed 972: expert, forced moves place 73 of 147 diamonds"),
     ("--size 8 --seed 7", "Size 8, seed 7: easy, forced moves place 192 of 192 diamonds"),
@@ -298,7 +322,12 @@ test "if too many seeds in a row fail, it says so and saves nothing" with scenar
 
 test "a size that has no choice of level is refused with the range that has" with scenarios {
   size = each("0", "1", "2", "9", "31", "10000000000000000000")
-  options = each("--level easy", "--level=hard --grade", "--steps s.svg --level easy")
+  options = each(
+    "--level easy",
+    "--level=hard --grade",
+    "--grade --level=easy",
+    "--steps s.svg --level easy",
+  )
   expect_size_refused("--size {size} {options}", "3 to 8 with --level")
 }
 
@@ -399,6 +428,21 @@ test "when the key can't be saved, the message says that the steps weren't eithe
     }
 
     expect read_file(puzzle) == expected_sheets(4, 2).0 and read_file("s.svg") == "old steps\n"
+  })
+}
+
+test "when the puzzle can't be saved, all four outputs are named, and an old key stays"
+    with scenarios {
+  with_tool(() => {
+    write_file("k.svg", "an old key\n")
+    expect run_command("--seed 7 --out missing/p.svg --key k.svg --steps s.svg --grade")
+      == CommandResult {
+        exit_code: 1,
+        stderr: `cubes: "missing/p.svg": no such file or folder, so the puzzle wasn't saved, `
+          + "the key wasn't saved, the steps weren't saved and the grade wasn't printed\n",
+      }
+
+    expect read_file("k.svg") == "an old key\n" and read_file("s.svg") is none
   })
 }
 
@@ -621,7 +665,7 @@ test "a fairly dark shade is only refused for a key whose bold edges are thin" w
   deep = each("1565c0", "008000", "747474")
   shades = "--shades ffff00,ff0000,{deep}"
   expect_shades_refused(
-    "--size {each(11, 30)} {shades} --key k.svg",
+    "--size {each(11, 30)} {shades} {each("", "--out p.svg")} --key k.svg",
     "#{deep} is too dark for the bold edges to show; choose a lighter colour",
   )
 }
@@ -657,6 +701,16 @@ test "shades are accepted if they spoil no sheet that's made" with scenarios {
   with_tool(() => {
     result = run_command("--size 2 --seed 7 --shades {arguments}")
     expect result.exit_code == 0 and result.stderr.is_empty()
+  })
+}
+
+test "a grade alone takes any shades, and they don't change it" with scenarios {
+  set_time_limit(120s)
+  with_tool(() => {
+    expect run_command("--size 8 --seed 1442 --shades 000000,000000,000000 --grade")
+      == CommandResult {
+        stdout: "Size 8, seed 1442: expert, forced moves place 71 of 192 diamonds\n",
+      }
   })
 }
 
