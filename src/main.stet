@@ -4,6 +4,7 @@ import cli
 import io
 import system
 import ./grid { Hexagon, SideLength, max_size }
+import ./outputs { Output }
 import ./puzzle { Puzzle }
 import ./shades { Shades, form_of_shades, usual_shades }
 import ./sheet
@@ -47,87 +48,31 @@ Options is cli.Cli {
   shades as "--shades TOP,LEFT,RIGHT"
 }
 
-// What a run can write, in the order that it does.
-table Output | unwritten: Literal {
-  puzzle     | "the puzzle wasn't saved"
-  key        | "the key wasn't saved"
-  steps      | "the steps weren't saved"
-  grade      | "the grade wasn't printed"
-}
-
-fn Options.asks_for(self, output: Output) -> Bool {
-  match output {
-    :puzzle => @out is not none or not @grade
-    :key => @key is not none
-    :steps => @steps is not none
-    :grade => @grade
-  }
-}
-
-// Returns none for standard output.
-fn Options.path(self, output: Output) -> Path? {
-  match output {
-    :puzzle => @out?.path()
-    :key => @key?.path()
-    :steps => @steps?.path()
-    :grade => none
-  }
-}
-
-// Returns a path by which to ask what file an output goes to, even if it's printed.
-fn Options.place(self, output: Output) -> Path { @path(output) else "/dev/stdout" }
-
-fn Options.place_name(self, output: Output) -> Literal {
-  match output {
-    :puzzle if @out is not none => "--out"
-    :key => "--key"
-    :steps => "--steps"
-    :puzzle | :grade => "standard output"
-  }
-}
-
-// True if it goes to /dev/null, by any route. A bad path is reported at its turn to be saved.
-fn Options.discards(self, output: Output) -> Bool {
-  io.is_same_file(@place(output), "/dev/null") catch _ { false }
-}
-
-// Returns an earlier output that goes to the same file, if that file exists now. What's printed may
-// be in a file too, as with `--key a.svg > a.svg`. Any number of outputs can share /dev/null.
-fn Options.earlier_in_file_of(self, output: Output) -> Output? {
-  if @discards(output) { return none }
-  for earlier in Output.all[..Int(output)] {
-    if @asks_for(earlier) and io.is_same_file(@place(earlier), @place(output)) { return earlier }
+// Returns what was asked for, in the order that it's written.
+fn Options.outputs(self) -> List<Output> {
+  claim every output in result {
+    (output.content is not :key or @key is not none)
+      and (output.content is not :steps or @steps is not none)
   }
 
-  none
-}
-
-// True if a line on standard error would end up in a sheet, as with `> a.svg 2>&1`. A bad path is
-// reported at its turn to be saved.
-fn Options.shares_sheet_with_stderr(self) -> Bool {
-  not Terminal.is_terminal(:error) and [Output.puzzle, :key, :steps].any(output => {
-    @asks_for(output) and (io.is_same_file(@place(output), "/dev/stderr") catch _ { false })
-  })
-}
-
-// Names the output that a run stopped at, and each later one that was asked for.
-fn Options.unwritten_from(self, stop: Output) -> LogLine {
-  missed = Output.all[Int(stop)..].filter(output => @asks_for(output))
-  var names = ""
-  for at, output in missed {
-    if at > 0 {
-      names.add(if at == missed.size - 1 { " and " } else { ", " })
-    }
-
-    names.add(output.unwritten)
+  var asked = List<Output>()
+  if @out is some(file) {
+    asked.push(Output { content: :puzzle, file: file.path(), label: "--out" })
+  } else if not @grade {
+    asked.push(Output { content: :puzzle })
   }
 
-  system.unquoted_line(names)
+  if @key is some(file) {
+    asked.push(Output { content: :key, file: file.path(), label: "--key" })
+  }
+
+  if @steps is some(file) {
+    asked.push(Output { content: :steps, file: file.path(), label: "--steps" })
+  }
+
+  if @grade { asked.push(Output { content: :grade }) }
+  asked
 }
-
-type OneFile { earlier: Output, later: Output }
-
-type WriteFailed { output: Output, reason: io.Error }
 
 type LevelNotFound { level: Level, start: u64 }
 
@@ -186,38 +131,17 @@ fn run(options: Options, tries: Tries) {
   seed = choose_seed(options, tries)
   puzzle = Puzzle.from_seed(hexagon, seed)
   level = options.level?.level
-  if level is some(wanted)
-      and options.seed is some(given)
-      and seed != given
-      and not options.shares_sheet_with_stderr() {
-    Log.line("cubes: seed {given} isn't {wanted}, so this is seed {seed}")
+  asked = options.outputs()
+  if level is some(wanted) and options.seed is some(given) and seed != given {
+    outputs.log_outside_sheets(asked, "cubes: seed {given} isn't {wanted}, so this is seed {seed}")
   }
 
-  // Saving a sheet can part two names of one file, as in `--out a --key /dev/stdout > a`. It can
-  // also make the file that they both name. So they're compared at the start, and again at each
-  // turn. A bad path is left until its turn, so that the puzzle is saved even if its key can't be.
-  outputs = Output.all.filter(output => options.asks_for(output))
-  at_start = outputs.map(output => options.earlier_in_file_of(output) catch _ { none })
-  for at, output in outputs {
-    clash = (at_start[at] else options.earlier_in_file_of(output)) catch reason {
-      fail WriteFailed { output, reason }
-    }
-
-    if clash is some(earlier) { fail OneFile { earlier, later: output } }
-
-    text = match output {
-      :puzzle => sheet.puzzle_sheet(hexagon, puzzle.clues, seed, level, options.shades)
-      :key => sheet.key_sheet(puzzle, seed, level, options.shades)
-      :steps => sheet.steps_sheet(puzzle, seed, level, options.shades)
-      :grade => grade_line(puzzle, seed)
-    }
-
-    io.save_or_print(options.path(output), add => add(text)) catch reason {
-      // std/io takes /dev/null by its name, but refuses it as a device behind a link or /dev/fd/3.
-      if reason.reason is :invalid and options.discards(output) { continue }
-      fail WriteFailed { output, reason }
-    }
-  }
+  outputs.write_all(asked, content => match content {
+    :puzzle => sheet.puzzle_sheet(hexagon, puzzle.clues, seed, level, options.shades)
+    :key => sheet.key_sheet(puzzle, seed, level, options.shades)
+    :steps => sheet.steps_sheet(puzzle, seed, level, options.shades)
+    :grade => grade_line(puzzle, seed)
+  })
 }
 
 fn grade_line(puzzle: Puzzle, seed: u64) -> Text {
@@ -260,10 +184,10 @@ fn read_options() -> Options {
 // Shades are only refused if they'd spoil a sheet that this run makes. The puzzle has them in its
 // examples, which have bold edges but no cubes.
 fn check_shades(options: Options) {
-  draws_cubes = options.asks_for(:key) or options.asks_for(:steps)
+  contents = options.outputs().map(output => output.content)
+  draws_cubes = contents.has(:key) or contents.has(:steps)
   is_thin = draws_cubes and sheet.has_thin_edges(Hexagon { size: options.size })
-  if (draws_cubes or options.asks_for(:puzzle))
-      and options.shades.too_dark(is_thin) is some(shade) {
+  if (draws_cubes or contents.has(:puzzle)) and options.shades.too_dark(is_thin) is some(shade) {
     problem = system.unquoted_line("{shade} is too dark for the bold edges to show")
     fail cli.invalid("cubes", "--shades {problem}; choose a lighter colour")
   }
@@ -296,13 +220,7 @@ fn command(tries: Tries) -> u8 {
   options = read_options() catch e { return cli.report(e) }
   run(options, tries) catch e {
     return match e {
-      OneFile(clash) => {
-        (earlier, later) = (options.place_name(clash.earlier), options.place_name(clash.later))
-        unwritten = options.unwritten_from(clash.later)
-        io.report(2, "cubes: {later} is the same file as {earlier}, so {unwritten}")
-      }
-      WriteFailed(write) =>
-        io.report(1, "cubes: {write.reason}, so {options.unwritten_from(write.output)}")
+      outputs.Stopped(stopped) => stopped.report()
       LevelNotFound(search) => {
         seeds = system.unquoted_line("{tries.with_commas()} seeds in a row from {search.start}")
         io.report(1, "cubes: {seeds} made no {search.level} puzzle of size {options.size}")
