@@ -1,5 +1,6 @@
 // These tests run the real main on a simulated machine.
 import server/scenarios { CommandResult, read_file, run_command, write_file }
+import ./command_line { Options }
 import ./svg_reader { marks }
 import ./wcag { contrast }
 

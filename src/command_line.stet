@@ -1,0 +1,131 @@
+// Reads the command line, and refuses one that's wrong.
+//
+// cubes [--size N] [--seed N] [--out FILE] [--key FILE] [--steps FILE] [--level LEVEL] [--grade]
+//   [--shades TOP,LEFT,RIGHT]
+import cli
+import system
+import ./grid { Hexagon, SideLength, max_size }
+import ./outputs { Output }
+import ./shades { Shades, form_of_shades, usual_shades }
+import ./sheet
+import ./solution { Level, max_solved_size }
+
+// An expert puzzle is too rare to ask for.
+pub table Choice | level: Level {
+  easy           | :easy
+  medium         | :medium
+  hard           | :hard
+}
+
+// Makes a puzzle in which a hexagon is tiled with diamonds, and the answer looks like stacked
+// cubes.
+pub data Options {
+  size: SideLength = 4,  // edges along each side of the hexagon; 3 to 6 suit a pencil
+  seed: u64?,            // make an old puzzle again; give --size too, as both are at its foot
+  out: cli.File?,        // save the puzzle's SVG here, instead of printing it
+  key: cli.File?,        // also save the shaded answer's SVG here
+  steps: cli.File?,      // also save a worked solution's SVG here; for sizes 1 to 8
+  level: Choice?,        // make the first puzzle of this level, from the seed on; for sizes 3 to 8
+  grade: Bool,           // print the puzzle's level instead of the puzzle; for sizes 1 to 8
+
+  // a cube's colours, each six hexadecimal digits, and not too dark or alike
+  shades: Shades = usual_shades,
+}
+
+Options is cli.Cli {
+  size as "-n --size",
+  out as "-o --out",
+  key as "-k --key",
+  level as "--level",
+  shades as "--shades TOP,LEFT,RIGHT"
+}
+
+// Returns what was asked for, in the order that it's written.
+pub fn Options.outputs(self) -> List<Output> {
+  claim every output in result {
+    (output.content is not :key or @key is not none)
+      and (output.content is not :steps or @steps is not none)
+  }
+
+  var asked = List<Output>()
+  if @out is some(file) {
+    asked.push(Output { content: :puzzle, file: file.path(), label: "--out" })
+  } else if not @grade {
+    asked.push(Output { content: :puzzle })
+  }
+
+  if @key is some(file) {
+    asked.push(Output { content: :key, file: file.path(), label: "--key" })
+  }
+
+  if @steps is some(file) {
+    asked.push(Output { content: :steps, file: file.path(), label: "--steps" })
+  }
+
+  if @grade { asked.push(Output { content: :grade }) }
+  asked
+}
+
+table Sizes | least: Int | most: Int       | when: Literal {
+  plain     | 1          | max_size        | ""
+  solved    | 1          | max_solved_size | " with --grade or --steps"
+  chosen    | 3          | max_solved_size | " with --level"
+}
+
+fn Sizes.allowed(has_level: Bool, is_solved: Bool) -> Sizes {
+  if has_level { :chosen } else if is_solved { :solved } else { :plain }
+}
+
+fn Sizes.refusal(self) -> cli.Error {
+  cli.invalid("cubes", "--size must be {@least} to {@most}{@when}")
+}
+
+pub fn read_options() -> Options {
+  options = cli.read<Options>("cubes") catch e {
+    // std/cli would take a space after a comma for an operand, and a leading dash for an option.
+    if has_malformed_shades() { fail cli.invalid("cubes", "--shades {form_of_shades}") }
+
+    if e.reason is not :invalid or e.name.unquoted() != "--size" { fail e }
+
+    // The size is outside its type, or too long for an Int. std/cli then gives no Options, but the
+    // range to report still depends on them.
+    fail Sizes.allowed(is_given("--level"), is_given("--grade") or is_given("--steps")).refusal()
+  }
+
+  sizes = Sizes.allowed(options.level is not none, options.grade or options.steps is not none)
+  if not (sizes.least <= options.size <= sizes.most) { fail sizes.refusal() }
+  check_shades(options)
+  options
+}
+
+// Shades are only refused if they'd spoil a sheet that this run makes. The puzzle has them in its
+// examples, which have bold edges but no cubes.
+fn check_shades(options: Options) {
+  contents = options.outputs().map(output => output.content)
+  draws_cubes = contents.has(:key) or contents.has(:steps)
+  is_thin = draws_cubes and sheet.has_thin_edges(Hexagon { size: options.size })
+  if (draws_cubes or contents.has(:puzzle)) and options.shades.too_dark(is_thin) is some(shade) {
+    problem = system.unquoted_line("{shade} is too dark for the bold edges to show")
+    fail cli.invalid("cubes", "--shades {problem}; choose a lighter colour")
+  }
+
+  if draws_cubes and options.shades.too_alike() is some((one, other)) {
+    problem = system.unquoted_line("{one} and {other} are too alike for the cubes to show")
+    fail cli.invalid("cubes", "--shades {problem}; choose colours that differ more")
+  }
+}
+
+fn is_given(option: Str) -> Bool { Env.args().any(argument => argument.cut('=').0 == option) }
+
+fn has_malformed_shades() -> Bool {
+  arguments = Env.args().map(argument => "{argument}")
+  for at, argument in arguments {
+    (name, joined) = argument.cut('=')
+    if name != "--shades" { continue }
+
+    value = joined else arguments.get(at + 1) else return true
+    if Shades.read(value) is none { return true }
+  }
+
+  false
+}
