@@ -66,36 +66,54 @@ pub fn Options.outputs(self) -> List<Output> {
   asked
 }
 
-table Sizes | least: Int | most: Int       | when: Literal {
-  plain     | 1          | max_size        | ""
-  solved    | 1          | max_solved_size | " with --grade or --steps"
-  chosen    | 3          | max_solved_size | " with --level"
+// Reports one mistake. Malformed shades come first, then what std/cli finds, then a size that the
+// other options rule out, and last the shades that would spoil a sheet.
+pub fn read_options() -> Options {
+  // After a mistake, std/cli gives no Options, but the message can still depend on them.
+  typed = typed_arguments()
+  sizes = Sizes.allowed_by(typed)
+  options = cli.read<Options>("cubes") catch e {
+    // std/cli would take a space after a comma for an operand, and a leading dash for an option.
+    if typed.any(argument => argument.name == "--shades" and Shades.read(argument.value) is none) {
+      fail cli.invalid("cubes", "--shades {form_of_shades}")
+    }
+
+    // The size is outside its type, or too long for an Int.
+    if e.reason is :invalid and e.name.unquoted() == "--size" { fail sizes.refusal() }
+    fail e
+  }
+
+  if not (sizes.least <= options.size <= sizes.most) { fail sizes.refusal() }
+  check_shades(options)
+  options
 }
 
-fn Sizes.allowed(has_level: Bool, is_solved: Bool) -> Sizes {
-  if has_level { :chosen } else if is_solved { :solved } else { :plain }
+// An argument, taken for an option. Its value is what follows `=`, or else the next argument.
+// That's empty if there's none.
+type Argument { name: Text, value: Text }
+
+fn typed_arguments() -> List<Argument> {
+  words = Env.args().map(word => "{word}")
+  List.filled_by(words.size, at => {
+    (name, joined) = words[at].cut('=')
+    Argument { name, value: joined else words.get(at + 1) else "" }
+  })
+}
+
+table Sizes           | least: Int | most: Int       | when: Literal {
+  with_level          | 3          | max_solved_size | " with --level"
+  with_grade_or_steps | 1          | max_solved_size | " with --grade or --steps"
+  for_puzzle_and_key  | 1          | max_size        | ""
+}
+
+fn Sizes.allowed_by(typed: [Argument]) -> Sizes {
+  if typed.any(argument => argument.name == "--level") { return :with_level }
+  if typed.any(argument => argument.name is "--grade" | "--steps") { return :with_grade_or_steps }
+  :for_puzzle_and_key
 }
 
 fn Sizes.refusal(self) -> cli.Error {
   cli.invalid("cubes", "--size must be {@least} to {@most}{@when}")
-}
-
-pub fn read_options() -> Options {
-  options = cli.read<Options>("cubes") catch e {
-    // std/cli would take a space after a comma for an operand, and a leading dash for an option.
-    if has_malformed_shades() { fail cli.invalid("cubes", "--shades {form_of_shades}") }
-
-    if e.reason is not :invalid or e.name.unquoted() != "--size" { fail e }
-
-    // The size is outside its type, or too long for an Int. std/cli then gives no Options, but the
-    // range to report still depends on them.
-    fail Sizes.allowed(is_given("--level"), is_given("--grade") or is_given("--steps")).refusal()
-  }
-
-  sizes = Sizes.allowed(options.level is not none, options.grade or options.steps is not none)
-  if not (sizes.least <= options.size <= sizes.most) { fail sizes.refusal() }
-  check_shades(options)
-  options
 }
 
 // Shades are only refused if they'd spoil a sheet that this run makes. The puzzle has them in its
@@ -113,19 +131,4 @@ fn check_shades(options: Options) {
     problem = system.unquoted_line("{one} and {other} are too alike for the cubes to show")
     fail cli.invalid("cubes", "--shades {problem}; choose colours that differ more")
   }
-}
-
-fn is_given(option: Str) -> Bool { Env.args().any(argument => argument.cut('=').0 == option) }
-
-fn has_malformed_shades() -> Bool {
-  arguments = Env.args().map(argument => "{argument}")
-  for at, argument in arguments {
-    (name, joined) = argument.cut('=')
-    if name != "--shades" { continue }
-
-    value = joined else arguments.get(at + 1) else return true
-    if Shades.read(value) is none { return true }
-  }
-
-  false
 }
