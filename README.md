@@ -71,7 +71,7 @@ For every size and seed, a puzzle that the program makes has the size that was a
 - Removing any one bold edge would allow a second tiling.
 
 src/paper.stet states these by dots and distances, and calls none of the program's code.
-src/rules.stet states them on the program's grid, and the two are proved to agree. src/solver.stet
+src/rules.stet states them on the program's grid, and the two are proved to agree. src/needed_clues.stet
 explains how thinking in cubes decides them without trying tilings, and src/proofs/ shows why that
 works.
 

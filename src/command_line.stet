@@ -8,7 +8,7 @@ import ./grid { Hexagon, SideLength, max_size }
 import ./outputs { Output }
 import ./shades { Shades, form_of_shades, usual_shades }
 import ./sheet
-import ./solution { Level, max_solved_size }
+import ./walkthrough { Level, max_solved_size }
 
 // An expert puzzle is too rare to ask for.
 pub table Choice | level: Level {

@@ -4,8 +4,8 @@ import ./grid { Hexagon, max_size }
 import ./puzzle { Puzzle }
 import ./shades { Shade, Shades }
 import ./sheet
-import ./solution { Level, first_seed_of, max_solved_size }
 import ./svg_reader { Area, Mark, marks }
+import ./walkthrough { Level, first_seed_of, max_solved_size }
 import ./wcag { contrast }
 
 const page = Area { left: 0.0, top: 0.0, right: 720.0, bottom: 960.0 }

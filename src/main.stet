@@ -7,7 +7,7 @@ import ./outputs
 import ./puzzle { Puzzle }
 import ./seeds { Tries, choose_seed, max_tries }
 import ./sheet
-import ./solution { Solution }
+import ./walkthrough { Walkthrough }
 
 fn main() -> u8 { command(max_tries) }
 
@@ -77,7 +77,7 @@ fn run(options: Options, tries: Tries) {
 }
 
 fn grade_line(puzzle: Puzzle, seed: u64) -> Text {
-  Solution { level, forced, .. } = Solution.of(puzzle)
+  Walkthrough { level, forced, .. } = Walkthrough.of(puzzle)
   count = "{forced} of {puzzle.key.diamonds.size} diamonds"
   "Size {puzzle.key.hexagon.size}, seed {seed}: {level}, forced moves place {count}\n"
 }

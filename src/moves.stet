@@ -1,6 +1,6 @@
 // The two moves and the levels, as NOTES.md states them. Only claims use them.
 import ./grid { Axis, Edge, Hexagon, Triangle }
-import ./solution { Level, Step }
+import ./walkthrough { Level, Step }
 
 // A puzzle with some diamonds placed. As in rules.stet, each is named by the edge that it covers.
 pub spec data Position { hexagon: Hexagon, clues: SpecSet<Edge>, placed: SpecSet<Edge> }

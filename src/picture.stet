@@ -2,7 +2,7 @@
 import markup
 import ./grid { Axis, Edge, Hexagon, Point }
 import ./shades { Shades, ink }
-import ./solution { Step }
+import ./walkthrough { Step }
 
 pub const edge_length = 60
 

@@ -1,11 +1,11 @@
 // Makes a puzzle: a stack of cubes, and just enough of its folds to tell it from every other.
 import random { Rng }
 import ./grid { Edge, Hexagon }
+import ./needed_clues { is_needed }
 import ./paper
 import ./proofs/folds { folds_decide_the_tiling }
 import ./proofs/geometry { same_solutions }
 import ./rules { as_spec, is_essential, is_implied, is_solution, is_only_solution, separates }
-import ./solver
 import ./stack
 import ./tiling { Tiling }
 
@@ -101,7 +101,7 @@ fn drop_if_spare(key: Tiling, edit clues: Set<Edge>, fold: Edge) {
   prove every edge: Edge { others.has(edge) == (before.has(edge) and edge != fold) }
   proof fewer_clues_fit(key.hexagon, solution, before, others)
 
-  if solver.is_needed(key, clues, fold) { clues.add(fold) }
+  if is_needed(key, clues, fold) { clues.add(fold) }
   prove every edge: Edge { edge == fold or as_spec(clues).has(edge) == before.has(edge) }
   proof still_decided(key.hexagon, solution, before, as_spec(clues), fold)
   proof kept_clues_are_essential(key.hexagon, solution, before, others, as_spec(clues), fold)

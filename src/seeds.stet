@@ -3,7 +3,7 @@ import io
 import system
 import ./command_line { Options }
 import ./grid { Hexagon }
-import ./solution { Level, first_seed_of, level_at }
+import ./walkthrough { Level, first_seed_of, level_at }
 
 // A fresh seed is short, so that it's easy to copy from a printed sheet.
 const fresh_seeds = 1_000_000

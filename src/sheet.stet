@@ -4,7 +4,7 @@ import ./grid { Edge, Hexagon, Point }
 import ./picture { Pens, column_width, edge_length, fonts, usual_pens }
 import ./puzzle { Puzzle }
 import ./shades { Shades, ink, usual_shades }
-import ./solution { Level, Solution, max_solved_size }
+import ./walkthrough { Level, Walkthrough, max_solved_size }
 
 part proofs/sheet
 
@@ -77,23 +77,23 @@ pub fn steps_sheet(
   require puzzle.key.hexagon.size <= max_solved_size  // Any larger, and the numbers are too small.
 
   hexagon = puzzle.key.hexagon
-  solution = Solution.of(puzzle)
+  walkthrough = Walkthrough.of(puzzle)
   pens = pens_for(hexagon)
   drawing = [
     picture.diamonds(puzzle.key.diamonds.keys(), pens, shades),
-    picture.numbers(solution.steps, shades),
+    picture.numbers(walkthrough.steps, shades),
     picture.rim(hexagon, pens),
     bold_edges(hexagon, puzzle.clues, pens),
   ]
 
-  ending = if solution.level is :expert {
+  ending = if walkthrough.level is :expert {
     "The numbers stop before the end, because neither move is left."
   } else {
     "The two moves below are all that you need."
   }
 
   page("Diamonds That Become Cubes: Steps", hexagon, seed, level, drawing, """
-    <text x="360" y="88">Level: {solution.level}. Start at 1, and place the diamonds in order.</text>
+    <text x="360" y="88">Level: {walkthrough.level}. Start at 1, and place the diamonds in order.</text>
     <text x="360" y="110">Each one follows from the bold edges and the diamonds before it.</text>
     <text x="360" y="132">{ending}</text>
     <g font-size="14">

@@ -1,5 +1,5 @@
 // Why a chain of pulls holds in every solution.
-part of solver
+part of needed_clues
 
 // In every solution, `to` rises at least as far as `from`.
 spec fn follows(key: Tiling, clues: Set<Edge>, from: Point, to: Point) -> Bool {

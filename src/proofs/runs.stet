@@ -2,7 +2,7 @@
 import ../grid { Edge, Triangle }
 import ../moves { Position, clash, is_on }
 import ../rules { is_solution }
-import ../solution { Step }
+import ../walkthrough { Step }
 import ./folds { one_diamond_beside }
 import ./order {
   doom_stays, fate_at_the_end, forced_move_stays, grows_to, is_legal, open_diamond_is_legal,

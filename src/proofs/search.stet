@@ -1,5 +1,5 @@
 // Why the search reaches just the points that a chain of pulls leads to.
-part of solver
+part of needed_clues
 
 spec fn is_pulled(key: Tiling, clues: Set<Edge>, point: Point, next: Point) -> Bool {
   opaque

@@ -1,6 +1,6 @@
 // Why a search that fails shows a second tiling: the points that it reached pull no others, so they
 // can all rise by one cube.
-part of solver
+part of needed_clues
 
 spec fn holds_pull(
   key: Tiling,

@@ -2,11 +2,13 @@ import ./grid { Hexagon }
 import ./move_model { Move, expect_worked_solution, grade }
 import ./shapes { diamond_shape, line_shape, triangle_shape }
 
-fn solve(size: Int, seed: u64) -> Solution { Solution.of(Puzzle.from_seed(Hexagon { size }, seed)) }
+fn solve(size: Int, seed: u64) -> Walkthrough {
+  Walkthrough.of(Puzzle.from_seed(Hexagon { size }, seed))
+}
 
 fn expect_as_the_model_says(size: Int, seed: u64) {
   puzzle = Puzzle.from_seed(Hexagon { size }, seed)
-  Solution { steps, forced, level } = Solution.of(puzzle)
+  Walkthrough { steps, forced, level } = Walkthrough.of(puzzle)
   clues = puzzle.clues.map(line_shape)
   expect grade(size, clues, seed) == ("{level}", forced, steps.size)
   expect steps.all(step => puzzle.key.covers(step.diamond))
@@ -36,8 +38,8 @@ test "a puzzle is medium if forced moves place just half of it, and hard if they
     (5, 21, Level.hard, 37, 75),
     (7, 972, Level.expert, 73, 87),
   )
-  solution = solve(size, u64(seed))
-  expect (solution.level, solution.forced, solution.steps.size) == (level, forced, steps)
+  walkthrough = solve(size, u64(seed))
+  expect (walkthrough.level, walkthrough.forced, walkthrough.steps.size) == (level, forced, steps)
 }
 
 test level_of {

@@ -6,7 +6,7 @@ import ./proofs/runs { same_end, steps_are_in_key }
 import ./puzzle { Puzzle }
 import ./rules { as_spec }
 
-part proofs/solution
+part proofs/walkthrough
 
 // The command solves no puzzle that's larger.
 pub const max_solved_size = 8
@@ -16,8 +16,11 @@ pub type Level = easy | medium | hard | expert
 // For a trial, `tried` says which of the diamond's triangles was tried. A forced move has none.
 pub data Step { diamond: Edge, tried: Side? }
 
+// The steps that lead to the key, which README.md calls a worked solution. In the code, a
+// *solution* is always a tiling.
+//
 // `forced` counts the steps before any trial. An expert puzzle's steps stop when no move is left.
-pub type Solution {
+pub type Walkthrough {
   pub readonly steps: List<Step>,
   pub readonly forced: Int,
   pub readonly level: Level,
@@ -27,7 +30,7 @@ pub spec fn blank(puzzle: Puzzle) -> Position {
   Position.blank(puzzle.key.hexagon, as_spec(puzzle.clues))
 }
 
-pub fn Solution.of(puzzle: Puzzle) -> Solution {
+pub fn Walkthrough.of(puzzle: Puzzle) -> Walkthrough {
   // Each step follows from those before it, and they go on until no move is left.
   claim blank(puzzle).is_all_moves(result.steps)
   claim are_trials_needed(blank(puzzle), result.steps)
@@ -48,7 +51,7 @@ pub fn Solution.of(puzzle: Puzzle) -> Solution {
 
   forced = steps.find_where(step => step.tried is not none) else steps.size
   proof first_trial_ends_forced_moves(blank(puzzle), steps, forced)
-  Solution { level: level_of(forced, steps.size, board.is_finished()), steps, forced }
+  Walkthrough { level: level_of(forced, steps.size, board.is_finished()), steps, forced }
 }
 
 // A step is only a trial if no move is forced.
@@ -61,30 +64,35 @@ spec fn are_trials_needed(start: Position, steps: [Step]) -> Bool {
 // The level and the count are those that any solver would find, whatever order its moves are in.
 pub proof fn order_of_moves_is_ignored(puzzle: Puzzle, forced: [Step], both: [Step]) {
   require blank(puzzle).is_all_forced_moves(forced), blank(puzzle).is_all_moves(both)
-  claim if Solution.of(puzzle) returns solution {
-    solution.level == blank(puzzle).level_by(forced, both)
-      and solution.forced == forced.size
-      and solution.steps.size == both.size
+  claim if Walkthrough.of(puzzle) returns walkthrough {
+    walkthrough.level == blank(puzzle).level_by(forced, both)
+      and walkthrough.forced == forced.size
+      and walkthrough.steps.size == both.size
   }
 
-  if Solution.of(puzzle) returns solution {
-    same_end(blank(puzzle), as_spec(puzzle.key.diamonds), forced, solution.steps[..solution.forced])
-    same_end(blank(puzzle), as_spec(puzzle.key.diamonds), both, solution.steps)
+  if Walkthrough.of(puzzle) returns walkthrough {
+    same_end(
+      blank(puzzle),
+      as_spec(puzzle.key.diamonds),
+      forced,
+      walkthrough.steps[..walkthrough.forced],
+    )
+    same_end(blank(puzzle), as_spec(puzzle.key.diamonds), both, walkthrough.steps)
   }
 }
 
 // A child who follows the numbers never places a wrong diamond, or the same one twice. Unless the
 // puzzle is expert, they lead to the whole key.
 pub proof fn steps_lead_to_the_key(puzzle: Puzzle) {
-  claim if Solution.of(puzzle) returns solution {
-    placed = blank(puzzle).after_all(solution.steps).placed
+  claim if Walkthrough.of(puzzle) returns walkthrough {
+    placed = blank(puzzle).after_all(walkthrough.steps).placed
     as_spec(puzzle.key.diamonds).has_all(placed)
-      and placed.size() == solution.steps.size
-      and (placed == as_spec(puzzle.key.diamonds)) == (solution.level is not :expert)
+      and placed.size() == walkthrough.steps.size
+      and (placed == as_spec(puzzle.key.diamonds)) == (walkthrough.level is not :expert)
   }
 
-  if Solution.of(puzzle) returns solution {
-    steps_are_in_key(blank(puzzle), as_spec(puzzle.key.diamonds), solution.steps)
+  if Walkthrough.of(puzzle) returns walkthrough {
+    steps_are_in_key(blank(puzzle), as_spec(puzzle.key.diamonds), walkthrough.steps)
   }
 }
 
@@ -107,7 +115,7 @@ pub fn first_seed_of(level: Level, hexagon: Hexagon, start: u64, tries: Size) ->
 }
 
 pub fn level_at(hexagon: Hexagon, seed: u64) -> Level {
-  Solution.of(Puzzle.from_seed(hexagon, seed)).level
+  Walkthrough.of(Puzzle.from_seed(hexagon, seed)).level
 }
 
 fn level_of(forced: Int, steps: Int, is_finished: Bool) -> Level {

@@ -1,5 +1,5 @@
 // Why the steps before the first trial are all the forced moves that there are.
-part of solution
+part of walkthrough
 
 proof fn first_trial_ends_forced_moves(start: Position, steps: [Step], forced: Int) {
   require start.is_all_moves(steps), are_trials_needed(start, steps), 0 <= forced <= steps.size
