@@ -34,27 +34,31 @@ fn run(options: Options, tries: Tries) {
       and if options.level is none and options.seed is some(asked) { from == asked }
   }
 
-  claim before sheet.puzzle_sheet(shown, clues, foot, level, shades) {
-    level == options.level?.level
+  claim before sheet.puzzle_sheet(shown, clues, foot_seed, foot_level, shades) {
+    foot_level == options.level?.level
       and shades == options.shades
-      and choose_seed returned foot
+      and choose_seed returned foot_seed
       and any Puzzle.from_seed(made_for, from) returned made {
-        shown == made_for and foot == from and identical(clues, made.clues)
+        shown == made_for and foot_seed == from and identical(clues, made.clues)
       }
   }
 
-  claim before sheet.key_sheet(shown, foot, level, shades) {
-    level == options.level?.level
+  claim before sheet.key_sheet(shown, foot_seed, foot_level, shades) {
+    foot_level == options.level?.level
       and shades == options.shades
-      and choose_seed returned foot
-      and any Puzzle.from_seed(_, from) returned made { foot == from and identical(shown, made) }
+      and choose_seed returned foot_seed
+      and any Puzzle.from_seed(_, from) returned made {
+        foot_seed == from and identical(shown, made)
+      }
   }
 
-  claim before sheet.steps_sheet(shown, foot, level, shades) {
-    level == options.level?.level
+  claim before sheet.steps_sheet(shown, foot_seed, foot_level, shades) {
+    foot_level == options.level?.level
       and shades == options.shades
-      and choose_seed returned foot
-      and any Puzzle.from_seed(_, from) returned made { foot == from and identical(shown, made) }
+      and choose_seed returned foot_seed
+      and any Puzzle.from_seed(_, from) returned made {
+        foot_seed == from and identical(shown, made)
+      }
   }
 
   // The key and the steps are only drawn if they're asked for.
@@ -67,11 +71,11 @@ fn run(options: Options, tries: Tries) {
 
   hexagon = Hexagon { size: options.size }
   puzzle = Puzzle.from_seed(hexagon, seed)
-  level = options.level?.level
+  foot_level = options.level?.level
   outputs.write_all(wanted, content => match content {
-    :puzzle => sheet.puzzle_sheet(hexagon, puzzle.clues, seed, level, options.shades)
-    :key => sheet.key_sheet(puzzle, seed, level, options.shades)
-    :steps => sheet.steps_sheet(puzzle, seed, level, options.shades)
+    :puzzle => sheet.puzzle_sheet(hexagon, puzzle.clues, seed, foot_level, options.shades)
+    :key => sheet.key_sheet(puzzle, seed, foot_level, options.shades)
+    :steps => sheet.steps_sheet(puzzle, seed, foot_level, options.shades)
     :grade => grade_line(puzzle, seed)
   })
 }

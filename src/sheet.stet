@@ -19,13 +19,13 @@ pub fn puzzle_sheet(
   hexagon: Hexagon,
   clues: Set<Edge>,
   seed: u64,
-  level: Level? = none,
+  foot_level: Level? = none,
   shades: Shades = usual_shades,
 ) -> Text {
   pens = pens_for(hexagon)
   grid = picture.grid_lines(hexagon.inner_edges(), pens)
   drawing = [grid, picture.rim(hexagon, pens), bold_edges(hexagon, clues, pens)]
-  page("Diamonds That Become Cubes", hexagon, seed, level, drawing, """
+  page("Diamonds That Become Cubes", hexagon, seed, foot_level, drawing, """
     <text x="360" y="88">Tile the hexagon with diamonds, each made of two small triangles.</text>
     <text x="360" y="110">Every bold edge must separate two diamonds of different directions.</text>
     <text x="360" y="132">There is only one way. Try it flat, or imagine cubes stacked in a corner.</text>
@@ -39,12 +39,12 @@ pub proof fn order_of_clues_is_hidden(
   one: Set<Edge>,
   other: Set<Edge>,
   seed: u64,
-  level: Level?,
+  foot_level: Level?,
   shades: Shades,
 ) {
   require one == other
-  claim if puzzle_sheet(hexagon, one, seed, level, shades) returns first {
-    if puzzle_sheet(hexagon, other, seed, level, shades) returns second { first == second }
+  claim if puzzle_sheet(hexagon, one, seed, foot_level, shades) returns first {
+    if puzzle_sheet(hexagon, other, seed, foot_level, shades) returns second { first == second }
   }
 
   same_edges_are_picked(hexagon.inner_edges(), one, other)
@@ -53,7 +53,7 @@ pub proof fn order_of_clues_is_hidden(
 pub fn key_sheet(
   puzzle: Puzzle,
   seed: u64,
-  level: Level? = none,
+  foot_level: Level? = none,
   shades: Shades = usual_shades,
 ) -> Text {
   hexagon = puzzle.key.hexagon
@@ -61,7 +61,7 @@ pub fn key_sheet(
   faces = picture.diamonds(puzzle.key.diamonds.keys(), pens, shades)
   drawing = [faces, picture.rim(hexagon, pens), bold_edges(hexagon, puzzle.clues, pens)]
   tops = if shades == usual_shades { "pale" } else { "wide" }
-  page("Diamonds That Become Cubes: Key", hexagon, seed, level, drawing, """
+  page("Diamonds That Become Cubes: Key", hexagon, seed, foot_level, drawing, """
     <text x="360" y="88">Shade each direction differently, and a stack of cubes appears.</text>
     <text x="360" y="110">The {tops} diamonds face up. Every bold edge is a fold between two faces.</text>
     """)
@@ -71,7 +71,7 @@ pub fn key_sheet(
 pub fn steps_sheet(
   puzzle: Puzzle,
   seed: u64,
-  level: Level? = none,
+  foot_level: Level? = none,
   shades: Shades = usual_shades,
 ) -> Text {
   require puzzle.key.hexagon.size <= max_solved_size  // Any larger, and the numbers are too small.
@@ -92,7 +92,7 @@ pub fn steps_sheet(
     "The two moves below are all that you need."
   }
 
-  page("Diamonds That Become Cubes: Steps", hexagon, seed, level, drawing, """
+  page("Diamonds That Become Cubes: Steps", hexagon, seed, foot_level, drawing, """
     <text x="360" y="88">Level: {walkthrough.level}. Start at 1, and place the diamonds in order.</text>
     <text x="360" y="110">Each one follows from the bold edges and the diamonds before it.</text>
     <text x="360" y="132">{ending}</text>
@@ -128,14 +128,14 @@ fn page(
   title: Str,
   hexagon: Hexagon,
   seed: u64,
-  level: Level?,
+  foot_level: Level?,
   drawing: [Html],
   captions: Html,
 ) -> Text {
   half_width = hexagon.size * column_width + margin
   half_height = hexagon.size * edge_length + margin
   view = "{-half_width} {-half_height} {2 * half_width} {2 * half_height}"
-  level_note = if level is some(asked) { ", {asked}" } else { "" }
+  level_note = if foot_level is some(asked) { ", {asked}" } else { "" }
   svg: Html = """
     <svg xmlns="http://www.w3.org/2000/svg" width="180mm" height="240mm" viewBox="0 0 720 960">
     <title>{title}</title>
