@@ -6,7 +6,7 @@ import cli
 import system
 import ./grid { Hexagon, SideLength, max_size }
 import ./outputs { Output }
-import ./shades { Shades, form_of_shades, usual_shades }
+import ./shades { BoldWidth, Shades, form_of_shades, usual_shades }
 import ./sheet
 import ./walkthrough { Level, max_solved_size }
 
@@ -120,15 +120,22 @@ fn Sizes.refusal(self) -> cli.Error {
 // examples, which have bold edges but no cubes.
 fn check_shades(options: Options) {
   contents = options.outputs().map(output => output.content)
-  draws_cubes = contents.has(:key) or contents.has(:steps)
-  is_thin = draws_cubes and sheet.has_thin_edges(Hexagon { size: options.size })
-  if (draws_cubes or contents.has(:puzzle)) and options.shades.too_dark(is_thin) is some(shade) {
-    problem = system.unquoted_line("{shade} is too dark for the bold edges to show")
-    fail cli.invalid("cubes", "--shades {problem}; choose a lighter colour")
+  if contents.has(:key) or contents.has(:steps) {
+    check_edges_show(options.shades, sheet.bold_width(Hexagon { size: options.size }))
+    check_cubes_show(options.shades)
+  } else if contents.has(:puzzle) {
+    check_edges_show(options.shades, :thick)
   }
+}
 
-  if draws_cubes and options.shades.too_alike() is some((one, other)) {
-    problem = system.unquoted_line("{one} and {other} are too alike for the cubes to show")
-    fail cli.invalid("cubes", "--shades {problem}; choose colours that differ more")
-  }
+fn check_edges_show(shades: Shades, width: BoldWidth) {
+  shade = shades.too_dark_for(width) else return
+  problem = system.unquoted_line("{shade} is too dark for the bold edges to show")
+  fail cli.invalid("cubes", "--shades {problem}; choose a lighter colour")
+}
+
+fn check_cubes_show(shades: Shades) {
+  (one, other) = shades.too_alike() else return
+  problem = system.unquoted_line("{one} and {other} are too alike for the cubes to show")
+  fail cli.invalid("cubes", "--shades {problem}; choose colours that differ more")
 }

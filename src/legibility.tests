@@ -2,7 +2,7 @@
 import colors
 import ./grid { Hexagon, max_size }
 import ./puzzle { Puzzle }
-import ./shades { Shade, Shades }
+import ./shades { BoldWidth, Shade, Shades }
 import ./sheet
 import ./svg_reader { Area, Mark, marks }
 import ./walkthrough { Level, first_seed_of, max_solved_size }
@@ -255,7 +255,8 @@ test "the key's shades differ in black and white, and a bold edge shows on the d
   expect dark - lightness(of_class(all, "bold")[0].get("stroke")) >= 0.3
 }
 
-// Returns the most that two colors differ in red, green or blue. The program goes by Oklab instead.
+// Returns the most that two colors differ in red, green or blue. It's a second opinion, since the
+// program refuses shades by their WCAG contrast and by Oklab.
 fn channel_gap(one: Str, other: Str) -> Int {
   [a, b] = [one, other].filter_map(name => colors.parse(name)) else panic("not two colors")
   channels = [(a.red(), b.red()), (a.green(), b.green()), (a.blue(), b.blue())]
@@ -263,23 +264,24 @@ fn channel_gap(one: Str, other: Str) -> Int {
 }
 
 test "in any shades that are allowed, the faces differ and bold edges show" (shades: Shades) {
-  is_thin = each(false, true)
-  if shades.too_dark(is_thin) is not none or shades.too_alike() is not none { return }
+  width = each(BoldWidth.all)
+  if shades.too_dark_for(width) is not none or shades.too_alike() is not none { return }
 
   all = marks(sheet.key_sheet(Puzzle.from_seed(Hexagon { size: 1 }, 0), 0, none, shades))
   bold = of_class(all, "bold")[0].get("stroke")
   fills = of_class(all, "diamonds").map(path => copy path.get("fill"))
   for at, fill in fills {
-    expect lightness(fill) - lightness(bold) >= if is_thin { 0.3 } else { 0.14 }
+    expect lightness(fill) - lightness(bold) >= if width is :thin { 0.3 } else { 0.14 }
     expect contrast(fill, bold) >= 2.0
-    if is_thin { expect channel_gap(fill, bold) >= 64 }
+    if width is :thin { expect channel_gap(fill, bold) >= 64 }
     expect fills[..at].all(other => channel_gap(fill, other) >= 8)
   }
 }
 
 test "no color is refused as too dark if it's 0.3 lighter than the bold edges" (shade: Shade) {
   if lightness("{shade}") - lightness("#1d2433") >= 0.3 {
-    expect Shades { top: shade, left: shade, right: shade }.too_dark(each(false, true)) is none
+    expect Shades { top: shade, left: shade, right: shade }.too_dark_for(each(BoldWidth.all))
+      is none
   }
 }
 
@@ -288,6 +290,6 @@ test "bold edges count as thin if they're drawn under 1 mm thick" {
   bold = of_class(marks(sheet.puzzle_sheet(hexagon, Set(), 0)), "bold")
   for path in bold {
     expect (path.line_width() < units_per_mm)
-      == (path.is_in_hexagon() and sheet.has_thin_edges(hexagon))
+      == (path.is_in_hexagon() and sheet.bold_width(hexagon) is :thin)
   }
 }

@@ -12,7 +12,7 @@ pub const column_width = 52
 pub const fonts = "Helvetica, Arial, sans-serif"
 
 // How thick each kind of line is, in tenths of a unit.
-pub type Pens { outline: Int, grid: Int, rim: Int, bold: Int }
+pub type Pens { outline: Int, grid: Int, rim: Int, pub readonly bold: Int }
   // A bold edge stands out from every other line, and doesn't hide the triangles beside it.
   claim 3 * max(@outline, max(@grid, @rim)) <= @bold <= 10 * edge_length / 5
 
@@ -92,7 +92,7 @@ pub fn diamonds(covered: [Edge], pens: Pens, shades: Shades) -> Html {
 pub fn numbers(steps: [Step], shades: Shades) -> Html {
   var marks = List<Html>()
   for at, step in steps {
-    if shades.for_direction(step.diamond.axis).is_dark() {
+    if shades.for_direction(step.diamond.axis).needs_white_numbers() {
       marks.push("""
         <g fill="white">{step_marks(at + 1, step, "white")}</g>
         """)

@@ -1,4 +1,9 @@
 // The three colors that fill the diamonds, and whether a sheet can be read in them.
+//
+// A shade's darkness is measured in three ways, each for one job:
+// - Its WCAG contrast with the ink says whether any bold edge shows on it.
+// - Its Oklab lightness says whether a thin bold edge does too.
+// - The gray that a printer makes of it chooses the numbers' color. That never refuses a shade.
 import colors
 import ./grid { Axis }
 
@@ -19,6 +24,18 @@ pub const usual_shades = Shades {
 
 // The color of the bold edges and the diamonds' outlines.
 pub const ink = Shade { rgb: 0x1d2433 }
+
+// On the page, a thin bold edge is under 1 mm thick.
+pub type BoldWidth = thick | thin
+
+// Every shade needs this WCAG contrast with the ink.
+const least_contrast = 2.0
+
+// Under thin bold edges, a shade also has to be this much lighter than the ink, in Oklab.
+const least_lightness_over_thin_edges = 0.3
+
+// Two faces have to be this far apart in Oklab. It's about twice the least that an eye can see.
+const least_distance = 0.04
 
 pub Shade is Shown {
   fn text(self) -> Text { "#{@rgb.hex(6)}" }
@@ -59,11 +76,21 @@ fn Shade.contrast_with(self, other: Shade) -> F64 {
   (max(one, two) + 0.05) / (min(one, two) + 0.05)
 }
 
-// True if a black-and-white printer makes it a gray that looks nearer to black than to white. These
-// are PostScript's weights, by which a bright red is much darker than it looks in color.
-pub fn Shade.is_dark(self) -> Bool {
+fn Shade.hides_bold_edges(self, width: BoldWidth) -> Bool {
+  if @contrast_with(ink) < least_contrast { return true }
+  width is :thin and @lightness() - ink.lightness() < least_lightness_over_thin_edges
+}
+
+// Returns the gray that a black-and-white printer makes of it, from 0 to 255. These are
+// PostScript's weights, by which a bright red is much darker than it looks in color.
+fn Shade.printed_gray(self) -> Int {
   (red, green, blue) = @channels()
-  (30 * Int(red) + 59 * Int(green) + 11 * Int(blue)) / 100 < 100
+  (30 * Int(red) + 59 * Int(green) + 11 * Int(blue)) / 100
+}
+
+pub fn Shade.needs_white_numbers(self) -> Bool {
+  middle_gray = 100  // Any darker gray looks nearer to black than to white.
+  @printed_gray() < middle_gray
 }
 
 pub Shades is Shown {
@@ -91,16 +118,13 @@ pub fn Shades.for_direction(self, direction: Axis) -> Shade {
   }
 }
 
-// Returns a shade that would hide the bold edges. A thin line needs a lighter ground than a thick.
-pub fn Shades.too_dark(self, has_thin_edges: Bool) -> Shade? {
-  [@top, @left, @right].first_where(shade => {
-    shade.contrast_with(ink) < 2.0 or has_thin_edges and shade.lightness() - ink.lightness() < 0.3
-  })
+// Returns the first shade that would hide bold edges of this width.
+pub fn Shades.too_dark_for(self, width: BoldWidth) -> Shade? {
+  [@top, @left, @right].first_where(shade => shade.hides_bold_edges(width))
 }
 
-// Returns two shades that would look like one, so that the cubes wouldn't appear. The limit is
-// about twice the least difference that an eye can see.
+// Returns two shades that would look like one, so that the cubes wouldn't appear.
 pub fn Shades.too_alike(self) -> (Shade, Shade)? {
   pairs = [(@top, @left), (@top, @right), (@left, @right)]
-  pairs.first_where(((one, other)) => one.distance_to(other) < 0.04)
+  pairs.first_where(((one, other)) => one.distance_to(other) < least_distance)
 }

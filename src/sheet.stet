@@ -3,7 +3,7 @@ import markup
 import ./grid { Edge, Hexagon, Point }
 import ./picture { Pens, column_width, edge_length, fonts, usual_pens }
 import ./puzzle { Puzzle }
-import ./shades { Shades, ink, usual_shades }
+import ./shades { BoldWidth, Shades, ink, usual_shades }
 import ./walkthrough { Level, Walkthrough, max_solved_size }
 
 part proofs/sheet
@@ -107,14 +107,20 @@ pub fn steps_sheet(
     """)
 }
 
-// True if the bold edges in the hexagon are under 1 mm thick. Those in the examples never are.
-pub fn has_thin_edges(hexagon: Hexagon) -> Bool { hexagon.size > 10 }
+// This is in the drawing's units, and is scaled to `window_height` on the page.
+fn drawing_height(hexagon: Hexagon) -> Int { 2 * (hexagon.size * edge_length + margin) }
 
 // Lines shrink with the drawing, but none may come out thinner than 0.15 mm, or it wouldn't print.
 fn pens_for(hexagon: Hexagon) -> Pens {
   thinnest_on_page = 6  // This is 0.15 mm, in tenths of the page's unit.
-  height = 2 * (hexagon.size * edge_length + margin)
-  usual_pens.at_least((thinnest_on_page * height).ceil_div(window_height))
+  usual_pens.at_least((thinnest_on_page * drawing_height(hexagon)).ceil_div(window_height))
+}
+
+// Says how the hexagon's bold edges come out on the page. Those in the examples are always thick.
+pub fn bold_width(hexagon: Hexagon) -> BoldWidth {
+  millimeter = 40  // This is in tenths of the page's unit.
+  on_page = pens_for(hexagon).bold * window_height / drawing_height(hexagon)
+  if on_page < millimeter { :thin } else { :thick }
 }
 
 // They're drawn in the grid's order, so that the file doesn't show how they were chosen.
