@@ -2,9 +2,10 @@
 import colors
 import ./grid { Hexagon, max_size }
 import ./puzzle { Puzzle }
+import ./samples { key_svg, steps_svg }
 import ./shades { BoldWidth, Shade, Shades }
 import ./sheet
-import ./svg_reader { Area, Mark, marks }
+import ./svg_reader { Area, Mark, marks, of_class }
 import ./walkthrough { Level, first_seed_of, max_solved_size }
 import ./wcag { contrast }
 
@@ -31,7 +32,7 @@ test "so can the steps, at every size that has them" {
   set_time_limit(120s)
   hexagon = Hexagon { size: each(1..=max_solved_size) }
   seed = first_seed_of(:hard, hexagon, 0, 200) else 0
-  expect_legible_steps(sheet.steps_sheet(Puzzle.from_seed(hexagon, seed), seed), hexagon.size)
+  expect_legible_steps(steps_svg(hexagon.size, seed), hexagon.size)
 }
 
 test "so can an expert puzzle's steps, and those with the longest foot" {
@@ -163,10 +164,6 @@ fn printed_lightness(name: Str) -> F64 {
   colors.rgb(gray, gray, gray).to_oklab().0
 }
 
-fn of_class(all: [Mark], class: Str) -> List<Mark> {
-  all.filter(mark => mark.get("class") == class)
-}
-
 // The page fits both A4 and Letter paper.
 fn expect_white_page(svg: Str, background: Mark) {
   expect svg.starts_with(`<svg xmlns="http://www.w3.org/2000/svg" width="180mm" height="240mm" `)
@@ -248,7 +245,7 @@ fn expect_printable_lines(all: [Mark]) {
 }
 
 test "the key's shades differ in black and white, and a bold edge shows on the darkest" {
-  all = marks(sheet.key_sheet(Puzzle.from_seed(Hexagon { size: 4 }, 7), 7))
+  all = marks(key_svg(4, 7))
   shades = of_class(all, "diamonds").map(path => lightness(path.get("fill"))).sorted()
   [dark, middle, pale] = shades else panic("not three shades")
   expect middle - dark >= 0.1 and pale - middle >= 0.1

@@ -1,18 +1,14 @@
 // These tests run the real main on a simulated machine.
 import server/scenarios { CommandResult, read_file, run_command, write_file }
 import ./command_line { Options }
-import ./svg_reader { marks }
+import ./samples { key_svg, puzzle_svg, steps_svg }
+import ./svg_reader { marks, of_class, seed_at_foot }
 import ./wcag { contrast }
 
 fn with_tool(scene: fn()) { scenarios.run(main, autostart: false, scene) }
 
-fn expected_sheets(size: Int, seed: u64) -> (Text, Text) {
-  puzzle = Puzzle.from_seed(Hexagon { size }, seed)
-  (sheet.puzzle_sheet(puzzle.key.hexagon, puzzle.clues, seed), sheet.key_sheet(puzzle, seed))
-}
-
 test "the puzzle is printed or saved, and the key is saved" with scenarios {
-  (puzzle, key) = expected_sheets(3, 7)
+  (puzzle, key) = (puzzle_svg(3, 7), key_svg(3, 7))
   with_tool(() => {
     expect run_command("--size 3 --seed 7") == CommandResult { stdout: puzzle }
     expect run_command("-n 3 --seed 7 -o puzzle.svg -k key.svg") == CommandResult {}
@@ -24,7 +20,7 @@ test "the puzzle is printed or saved, and the key is saved" with scenarios {
 test "sizes up to the largest are accepted, and both sheets are saved" with scenarios {
   set_time_limit(120s)
   size = each(11, 20, 30)
-  (puzzle, key) = expected_sheets(size, 7)
+  (puzzle, key) = (puzzle_svg(size, 7), key_svg(size, 7))
   with_tool(() => {
     expect run_command("--size {size} --seed 7 --out p.svg --key k.svg") == CommandResult {}
     expect read_file("p.svg") == puzzle and read_file("k.svg") == key
@@ -33,7 +29,7 @@ test "sizes up to the largest are accepted, and both sheets are saved" with scen
 
 test "a seed of any length reaches both sheets, at size 4 unless one is given" with scenarios {
   seed = each(u64(0), 0x1_0000_0007, u64.max_value())
-  (puzzle, key) = expected_sheets(4, seed)
+  (puzzle, key) = (puzzle_svg(4, seed), key_svg(4, seed))
   with_tool(() => {
     expect run_command("--seed {seed} --key key.svg") == CommandResult { stdout: puzzle }
     expect read_file("key.svg") == key
@@ -43,11 +39,11 @@ test "a seed of any length reaches both sheets, at size 4 unless one is given" w
 test "a new puzzle's seed makes it again, with its key" with scenarios {
   with_tool(() => {
     first = run_command("").stdout
-    (_, some(rest)) = first.cut_text("Size 4, seed ") else panic("no seed on the sheet")
-    seed = rest.cut('<').0.to_u64() else panic("the seed isn't a number")
+    seed = seed_at_foot(first)
+    expect first.contains(">Size 4, seed {seed}<")
     expect seed < 1_000_000
     expect run_command("--seed {seed} --key key.svg") == CommandResult { stdout: first }
-    expect read_file("key.svg") == expected_sheets(4, seed).1
+    expect read_file("key.svg") == key_svg(4, seed)
     expect run_command("").stdout != first
   })
 }
@@ -67,7 +63,7 @@ test "the key never replaces the puzzle" with scenarios {
       stderr: "cubes: --key is the same file as --out, so the key wasn't saved\n",
     }
 
-    expect read_file("a.svg") == expected_sheets(2, 1).0
+    expect read_file("a.svg") == puzzle_svg(2, 1)
   })
 }
 
@@ -153,7 +149,7 @@ test "a file that can't be saved is reported" with scenarios {
 test "the puzzle stays if its key can't be saved, and no key is saved without it" with scenarios {
   with_tool(() => {
     expect run_command("-n 2 --seed 1 --out a.svg --key nowhere/key.svg").exit_code == 1
-    expect read_file("a.svg") == expected_sheets(2, 1).0
+    expect read_file("a.svg") == puzzle_svg(2, 1)
     expect run_command("-n 2 --seed 1 --out nowhere/a.svg --key key.svg").exit_code == 1
     expect read_file("key.svg") is none
   })
@@ -167,15 +163,15 @@ test "a new puzzle replaces an old one even if its key's path can't be looked at
       stderr: "cubes: \"file/key.svg\": it isn't a folder, so the key wasn't saved\n",
     }
 
-    expect read_file("a.svg") == expected_sheets(2, 1).0
+    expect read_file("a.svg") == puzzle_svg(2, 1)
   })
 }
 
 test "a sheet replaces all of a longer file, so nothing of an old key is left in it"
     with scenarios {
-  (puzzle, key) = expected_sheets(1, 1)
+  (puzzle, key) = (puzzle_svg(1, 1), key_svg(1, 1))
   with_tool(() => {
-    for name in ["a.svg", "b.svg"] { write_file(name, expected_sheets(4, 1).1) }
+    for name in ["a.svg", "b.svg"] { write_file(name, key_svg(4, 1)) }
     expect run_command("-n 1 --seed 1 --out a.svg --key b.svg") == CommandResult {}
     expect read_file("a.svg") == puzzle and read_file("b.svg") == key
   })
@@ -197,7 +193,7 @@ test "the grade is printed in place of the puzzle" with scenarios {
 }
 
 test "with a grade, the usual sheets are still saved to named files" with scenarios {
-  (puzzle, key) = expected_sheets(4, 7)
+  (puzzle, key) = (puzzle_svg(4, 7), key_svg(4, 7))
   with_tool(() => {
     graded = run_command("--seed 7 --grade")
     expect run_command("--seed 7 --grade --key alone.svg") == graded
@@ -254,11 +250,6 @@ test "a leader is told when the level moves on from the seed" with scenarios {
   })
 }
 
-fn seed_at_foot(svg: Str) -> u64 {
-  (_, some(rest)) = svg.cut_text(", seed ") else panic("no seed on the sheet")
-  rest.cut(',').0.to_u64() else panic("the seed isn't a number")
-}
-
 test "a sheet has the seed that was given, or else one line says which it has" (seed: u64)
     with scenarios {
   set_time_limit(120s)
@@ -279,7 +270,7 @@ test "with a level, the sheets are those of the seed at their foot, but for its 
     made = run_command("-n 3 {arguments} --level {level} --key k.svg")
     seed = seed_at_foot(made.stdout)
     (plain, named) = (">Size 3, seed {seed}<", ">Size 3, seed {seed}, {level}<")
-    (puzzle, key) = expected_sheets(3, seed)
+    (puzzle, key) = (puzzle_svg(3, seed), key_svg(3, seed))
     is_moved = not arguments.is_empty() and seed != 100
     stderr = if is_moved { "cubes: seed 100 isn't {level}, so this is seed {seed}\n" } else { "" }
     expect made == CommandResult { stdout: puzzle.replace(plain, named), stderr }
@@ -344,10 +335,6 @@ test "any other level is refused with those that are allowed" with scenarios {
   })
 }
 
-fn expected_steps(size: Int, seed: u64) -> Text {
-  sheet.steps_sheet(Puzzle.from_seed(Hexagon { size }, seed), seed)
-}
-
 test "the steps are saved beside a printed puzzle or a grade" with scenarios {
   (size, seed, grade) = each(
     (4, u64(7), "easy, forced moves place 48 of 48"),
@@ -355,20 +342,20 @@ test "the steps are saved beside a printed puzzle or a grade" with scenarios {
   )
   with_tool(() => {
     expect run_command("--size {size} --seed {seed} --steps a.svg")
-      == CommandResult { stdout: expected_sheets(size, seed).0 }
+      == CommandResult { stdout: puzzle_svg(size, seed) }
     expect run_command("--size {size} --seed {seed} --grade --steps s.svg")
       == CommandResult { stdout: "Size {size}, seed {seed}: {grade} diamonds\n" }
-    for name in ["a.svg", "s.svg"] { expect read_file(name) == expected_steps(size, seed) }
+    for name in ["a.svg", "s.svg"] { expect read_file(name) == steps_svg(size, seed) }
   })
 }
 
 test "all three options combine, and each sheet's foot has the level" with scenarios {
-  (puzzle, key) = expected_sheets(4, 20)
+  (puzzle, key) = (puzzle_svg(4, 20), key_svg(4, 20))
   files = "--out p.svg --key k.svg --steps s.svg"
   with_tool(() => {
     expect run_command("--size 4 --seed 20 --level medium --grade {files}")
       == CommandResult { stdout: "Size 4, seed 20: medium, forced moves place 24 of 48 diamonds\n" }
-    for (name, usual) in [("p.svg", puzzle), ("k.svg", key), ("s.svg", expected_steps(4, 20))] {
+    for (name, usual) in [("p.svg", puzzle), ("k.svg", key), ("s.svg", steps_svg(4, 20))] {
       expect read_file(name) == usual.replace(">Size 4, seed 20<", ">Size 4, seed 20, medium<")
     }
   })
@@ -388,7 +375,7 @@ test "old sheets stay if the size is too large for steps" with scenarios {
 }
 
 test "the steps never replace the puzzle or the key, and no grade follows" with scenarios {
-  (puzzle, key) = expected_sheets(4, 7)
+  (puzzle, key) = (puzzle_svg(4, 7), key_svg(4, 7))
   (file, earlier) = each(("p.svg", "--out"), ("a.svg", "--key"))
   unwritten = "the steps weren't saved and the grade wasn't printed"
   with_tool(() => {
@@ -428,7 +415,7 @@ test "when the key can't be saved, the message says that the steps weren't eithe
       stderr: "cubes: {reason}, so the key wasn't saved and the steps weren't saved\n",
     }
 
-    expect read_file(puzzle) == expected_sheets(4, 2).0 and read_file("s.svg") == "old steps\n"
+    expect read_file(puzzle) == puzzle_svg(4, 2) and read_file("s.svg") == "old steps\n"
   })
 }
 
@@ -455,14 +442,11 @@ fn expect_missing_outputs_named(out: Str, key: Str, steps: Str, has_grade: Bool)
   }
 
   result = run_command(arguments)
-  (puzzle_svg, key_svg) = expected_sheets(1, 0)
+  puzzle = puzzle_svg(1, 0)
   is_missing = [
-    (
-      "puzzle",
-      lacks(out, puzzle_svg) or out == "" and not has_grade and result.stdout != puzzle_svg,
-    ),
-    ("key", lacks(key, key_svg)),
-    ("steps", lacks(steps, expected_steps(1, 0))),
+    ("puzzle", lacks(out, puzzle) or out == "" and not has_grade and result.stdout != puzzle),
+    ("key", lacks(key, key_svg(1, 0))),
+    ("steps", lacks(steps, steps_svg(1, 0))),
     ("grade", has_grade and not result.stdout.starts_with("Size 1, seed 0: easy")),
   ]
 
@@ -494,7 +478,7 @@ test "throwing away two sheets keeps the third" with scenarios {
   with_tool(() => {
     expect run_command("--size 4 --seed 7 --out /dev/null --key /dev/null --steps s.svg --grade")
       == CommandResult { stdout: "Size 4, seed 7: easy, forced moves place 48 of 48 diamonds\n" }
-    expect read_file("s.svg") == expected_steps(4, 7)
+    expect read_file("s.svg") == steps_svg(4, 7)
   })
 }
 
@@ -561,13 +545,13 @@ test "the key doesn't call vivid yellow tops pale, beside pale sides" with scena
 }
 
 test "the usual shades give the usual sheets" with scenarios {
-  (puzzle, key) = expected_sheets(5, 21)
+  (puzzle, key) = (puzzle_svg(5, 21), key_svg(5, 21))
   files = "--out p.svg --key k.svg --steps s.svg"
   with_tool(() => {
     expect run_command("--size 5 --seed 21 --shades fdf0c8,eda55c,5f8fb8 --grade {files}")
       == CommandResult { stdout: "Size 5, seed 21: hard, forced moves place 37 of 75 diamonds\n" }
     expect saved_sheet("p.svg") == puzzle and saved_sheet("k.svg") == key
-    expect saved_sheet("s.svg") == expected_steps(5, 21)
+    expect saved_sheet("s.svg") == steps_svg(5, 21)
   })
 }
 
@@ -645,8 +629,8 @@ fn expect_judged_by_contrast(color: Str) {
     expect result.stderr.contains("{color} is too dark") == (contrast(color, "#1d2433") < 2.0)
 
     all = marks(read_file("a.svg") else return)
-    for bold in all.filter(mark => mark.get("class") == "bold") {
-      faces = all.filter(mark => mark.get("class") == "diamonds")
+    for bold in of_class(all, "bold") {
+      faces = of_class(all, "diamonds")
       expect faces.all(face => contrast(face.get("fill"), bold.get("stroke")) >= 2.0)
     }
   })

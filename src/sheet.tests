@@ -1,44 +1,37 @@
 // These tests read the shapes back from the SVG, and judge them as a solver with the paper would.
 import ./flat_model { Shape, direction, expect_sound_puzzle, includes, separates, triangles }
 import ./move_model { Move, expect_worked_solution }
-import ./svg_reader { Area, Mark, marks }
+import ./samples { key_svg, puzzle_svg, steps_svg }
+import ./svg_reader { Area, Mark, hexagon_marks, marks, of_class }
 
-// Returns the paths of one class in the hexagon.
-fn paths(svg: Str, class: Str) -> List<Mark> {
-  marks(svg).filter(mark => mark.is_in_hexagon() and mark.get("class") == class)
-}
-
-fn shapes(svg: Str, class: Str) -> List<Shape> { paths(svg, class).flat_map(path => path.shapes()) }
-
-fn sheets(size: Int, seed: u64) -> (Text, Text) {
-  puzzle = Puzzle.from_seed(Hexagon { size }, seed)
-  (puzzle_sheet(puzzle.key.hexagon, puzzle.clues, seed), key_sheet(puzzle, seed))
+fn shapes(svg: Str, class: Str) -> List<Shape> {
+  of_class(hexagon_marks(svg), class).flat_map(path => path.shapes())
 }
 
 test "the printed key is the one solution of the printed puzzle" {
-  size = each(1..=6)
-  (puzzle, key) = sheets(size, u64(each(0..4)))
+  (size, seed) = (each(1..=6), u64(each(0..4)))
+  (puzzle, key) = (puzzle_svg(size, seed), key_svg(size, seed))
   expect shapes(key, "bold") == shapes(puzzle, "bold")
   expect_sound_puzzle(size, shapes(puzzle, "bold"), shapes(key, "diamonds"))
   expect shapes(puzzle, "diamonds").is_empty()
 }
 
 test "the puzzle draws each line between two triangles once, and a rim around them" {
-  (puzzle, _) = sheets(3, 1)
+  puzzle = puzzle_svg(3, 1)
   var sides = Map<Shape, Int>()
   for triangle in triangles(3) {
     for corner in triangle { sides.increment(triangle.filter(dot => dot != corner)) }
   }
 
   expect shapes(puzzle, "grid").sorted() == sides.filter((_, uses) => uses == 2).keys().sorted()
-  expect paths(puzzle, "rim")[0].outlines()
+  expect of_class(hexagon_marks(puzzle), "rim")[0].outlines()
     == [[(0, -6), (3, -3), (3, 3), (0, 6), (-3, 3), (-3, -3)]]
 }
 
 test "the key has one shade for each direction, and the pale one faces up" {
-  (_, key) = sheets(4, u64(each(0..3)))
+  key = key_svg(4, u64(each(0..3)))
   var shades = Set<(Shape, Text)>()
-  for path in paths(key, "diamonds") {
+  for path in of_class(hexagon_marks(key), "diamonds") {
     for corners in path.outlines() {
       shades.add((direction(corners.sorted()), copy path.get("fill")))
 
@@ -53,7 +46,7 @@ test "the key has one shade for each direction, and the pale one faces up" {
 }
 
 test "both sheets say how to make them again" {
-  (puzzle, key) = sheets(2, 77)
+  (puzzle, key) = (puzzle_svg(2, 77), key_svg(2, 77))
   expect puzzle.contains(">Size 2, seed 77<") and key.contains(">Size 2, seed 77<")
 }
 
@@ -63,7 +56,7 @@ fn lines_of_text(svg: Str) -> List<Text> {
 }
 
 test "the puzzle states the rules that the solver went by, and the key explains its shades" {
-  (puzzle, key) = sheets(4, 7)
+  (puzzle, key) = (puzzle_svg(4, 7), key_svg(4, 7))
   expect lines_of_text(puzzle) == [
     "Diamonds That Become Cubes",
     "Tile the hexagon with diamonds, each made of two small triangles.",
@@ -95,7 +88,7 @@ fn verdict(diamonds: [Shape], bold: Shape) -> Text {
 }
 
 test "each small example shows what the caption under it says" {
-  page = marks(sheets(4, 7).0)
+  page = marks(puzzle_svg(4, 7))
   drawn = page.filter(mark => mark.element == "path" and not mark.is_in_hexagon())
   captions = page.filter(mark => mark.words.starts_with("Yes") or mark.words.starts_with("No"))
   expect captions.size == 3
@@ -121,7 +114,7 @@ test "each small example shows what the caption under it says" {
 test "a puzzle's file is the blank sheet, but for its bold edges and its seed" (seed: u64) {
   hexagon = Hexagon { size: each(1, 4) }
   svg = puzzle_sheet(hexagon, Puzzle.from_seed(hexagon, seed).clues, seed)
-  [grid, rim, bold] = marks(svg).filter(mark => mark.is_in_hexagon()) else panic("not three paths")
+  [grid, rim, bold] = hexagon_marks(svg) else panic("not three paths")
   expect [grid.get("class"), rim.get("class"), bold.get("class")] == ["grid", "rim", "bold"]
 
   // The examples can have a path with the same corners, so this erases only the last.
@@ -133,15 +126,12 @@ test "a puzzle's file is the blank sheet, but for its bold edges and its seed" (
 }
 
 test "bold edges are written as the grid writes them, and in its order" (seed: u64) {
-  (puzzle, key) = sheets(4, seed)
+  (puzzle, key) = (puzzle_svg(4, seed), key_svg(4, seed))
   bold = shapes(puzzle, "bold")
-  as_in_grid = paths(puzzle, "grid")[0].outlines().filter(line => bold.has(line.sorted()))
-  expect paths(puzzle, "bold")[0].outlines() == as_in_grid
-  expect paths(key, "bold")[0].outlines() == as_in_grid
-}
-
-fn steps(size: Int, seed: u64) -> Text {
-  steps_sheet(Puzzle.from_seed(Hexagon { size }, seed), seed)
+  as_in_grid =
+    of_class(hexagon_marks(puzzle), "grid")[0].outlines().filter(line => bold.has(line.sorted()))
+  expect of_class(hexagon_marks(puzzle), "bold")[0].outlines() == as_in_grid
+  expect of_class(hexagon_marks(key), "bold")[0].outlines() == as_in_grid
 }
 
 // Returns the one shape that a mark is in.
@@ -152,8 +142,8 @@ fn shape_around(mark: Mark, outlines: [Shape]) -> Shape {
 
 // Reads the moves from where the numbers, the rings and the dots are.
 fn moves_shown(svg: Str, size: Int) -> List<Move> {
-  drawing = marks(svg).filter(mark => mark.is_in_hexagon())
-  diamonds = paths(svg, "diamonds").flat_map(path => path.outlines())
+  drawing = hexagon_marks(svg)
+  diamonds = of_class(drawing, "diamonds").flat_map(path => path.outlines())
   circles = drawing.filter(mark => mark.element == "circle")
   rings =
     circles.filter(mark => mark.get("fill") == "none").map(ring => shape_around(ring, diamonds))
@@ -177,18 +167,20 @@ fn moves_shown(svg: Str, size: Int) -> List<Move> {
 test "each printed number follows from the printed bold edges, by the move that's shown" {
   set_time_limit(120s)
   (size, seed) = each((1, 0), (2, 112), (3, 1), (4, 7), (4, 20), (5, 21), (7, 972), (8, 117))
-  svg = steps(size, u64(seed))
+  svg = steps_svg(size, u64(seed))
   expect_worked_solution(size, shapes(svg, "bold"), moves_shown(svg, size))
 
   // Without its numbers, the drawing is the key's.
-  (_, key) = sheets(size, u64(seed))
-  for class in ["diamonds", "rim", "bold"] { expect paths(svg, class) == paths(key, class) }
+  key = key_svg(size, u64(seed))
+  for class in ["diamonds", "rim", "bold"] {
+    expect of_class(hexagon_marks(svg), class) == of_class(hexagon_marks(key), class)
+  }
 }
 
 test "the first ring comes after the forced moves, and an expert puzzle's numbers stop early" {
   (size, seed, last, first_ringed) =
     each((4, 7, 48, none), (4, 20, 48, some(25)), (7, 972, 87, some(74)))
-  moves = moves_shown(steps(size, u64(seed)), size)
+  moves = moves_shown(steps_svg(size, u64(seed)), size)
   expect moves.size == last
   expect moves.find_where(move => move.tried is not none).map(at => at + 1) == first_ringed
 }
@@ -201,7 +193,7 @@ test "the steps name the level, explain both moves, and say if the numbers stop"
     (5, 21, "hard", enough),
     (7, 972, "expert", "The numbers stop before the end, because neither move is left."),
   )
-  expect lines_of_text(steps(size, u64(seed))).filter(line => line.to_int() is none) == [
+  expect lines_of_text(steps_svg(size, u64(seed))).filter(line => line.to_int() is none) == [
     "Diamonds That Become Cubes: Steps",
     "Level: {level}. Start at 1, and place the diamonds in order.",
     "Each one follows from the bold edges and the diamonds before it.",
@@ -235,7 +227,7 @@ test "each diamond has the color of its face on the single cube" (shades: Shades
   size = each(1, 3)
   var counts = List<Int>()
   for svg in all_sheets(Puzzle.from_seed(Hexagon { size }, 1), shades) {
-    faces = marks(svg).filter(mark => mark.get("class") == "diamonds")
+    faces = of_class(marks(svg), "diamonds")
     for path in faces {
       expect path.shapes().all(shape => colors[direction(shape)] == path.get("fill"))
     }
@@ -266,7 +258,8 @@ fn expect_tops_called(word: Str, shades: Shades) {
     == "The {word} diamonds face up. Every bold edge is a fold between two faces."
 
   // The top is the only one that's wider than it's tall.
-  wide = paths(key, "diamonds").filter(path => path.area().width() > path.area().height())
+  wide = of_class(hexagon_marks(key), "diamonds")
+    .filter(path => path.area().width() > path.area().height())
   expect wide.map(path => copy path.get("fill")) == ["{shades.top}"]
 }
 

@@ -56,6 +56,19 @@ pub fn marks(svg: Str) -> List<Mark> {
   painted
 }
 
+pub fn hexagon_marks(svg: Str) -> List<Mark> { marks(svg).filter(mark => mark.is_in_hexagon()) }
+
+pub fn of_class(all: [Mark], class: Str) -> List<Mark> {
+  all.filter(mark => mark.get("class") == class)
+}
+
+pub fn seed_at_foot(svg: Str) -> u64 {
+  (_, some(rest)) = svg.cut_text(", seed ") else panic("no seed on the sheet")
+  (seed_and_level, _) = rest.cut('<')
+  (seed, _) = seed_and_level.cut(',')
+  seed.to_u64() else panic("the seed isn't a number")
+}
+
 fn setting_of(tag: Tag, parent: Setting?) -> Setting {
   var setting = parent else Setting {}
   for name in ["x", "y", "width", "height", "class"] { setting.attributes.swap_remove(name) }
