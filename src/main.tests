@@ -68,7 +68,7 @@ test "the key never replaces the puzzle" with scenarios {
 }
 
 test "a bad number is refused" with scenarios {
-  arguments = each("--size 0", "--size=-1", "--size 20001", "--size big", "--seed=-1", "--seed 1.5")
+  arguments = each("--size 0", "--size=-1", "--size 31", "--size big", "--seed=-1", "--seed 1.5")
   with_tool(() => {
     result = run_command(arguments)
     expect result.exit_code == 2 and result.stdout.is_empty()
@@ -76,30 +76,44 @@ test "a bad number is refused" with scenarios {
   })
 }
 
-// Runs the command over two old sheets, and again with none.
-fn expect_size_refused(size_option: Str, range: Str = "1 to 30") {
-  refusal = CommandResult { exit_code: 2, stderr: "cubes: --size must be {range} (see --help)\n" }
-  with_tool(() => {
-    expect run_command("{size_option} --seed 7 --key k.svg") == refusal
-    expect read_file("k.svg") is none and read_file("s.svg") is none
+const sheet_files: List<Text> = ["p.svg", "k.svg", "s.svg"]
 
-    write_file("p.svg", "an old puzzle\n")
-    write_file("k.svg", "an old key\n")
-    expect run_command("{size_option} --seed 7 --out p.svg --key k.svg") == refusal
-    expect read_file("p.svg") == "an old puzzle\n" and read_file("k.svg") == "an old key\n"
+// Runs the scene once with no sheets in the folder, and once with an old one in each of
+// `sheet_files`. It has to leave them as they were, except for those in `saved`.
+fn expect_only_saves(saved: [Str], scene: fn()) {
+  has_old_sheets = each(false, true)
+  with_tool(() => {
+    if has_old_sheets {
+      for file in sheet_files { write_file(file, "an old {file}\n") }
+    }
+
+    others = sheet_files.filter(file => not saved.has(file))
+    before = others.map(file => read_file(file))
+    scene()
+    expect others.map(file => read_file(file)) == before
   })
 }
 
+// Expects nothing but this message, and no sheet made or changed.
+fn expect_refused(arguments: Str, message: Str) {
+  expect_only_saves([], () => {
+    expect run_command("--seed 7 {arguments}")
+      == CommandResult { exit_code: 2, stderr: "cubes: {message} (see --help)\n" }
+  })
+}
+
+// Gives a run's options for a key, beside a printed puzzle and beside a saved one.
+fn each_way_to_save() -> Str { each("--key k.svg", "--out p.svg --key k.svg") }
+
 test "a size that can't be read on paper is refused with the range" with scenarios {
-  expect_size_refused(
-    each("--size 0", "--size 31", "--size 85", "-n 300", "-n 10000000000000000000")
-  )
+  size = each("--size 0", "--size 31", "--size 85", "-n 300", "-n 10000000000000000000")
+  expect_refused("{size} {each_way_to_save()}", "--size must be 1 to 30")
 }
 
 test "so is any whole number outside it, however long" (number: Int, zeros: u8) with scenarios {
   digits = "{number}" + "0".repeat(zeros)
   if digits.to_int() is some(size) and 1 <= size <= 30 { return }
-  expect_size_refused("--size {digits}")
+  expect_refused("--size {digits} {each_way_to_save()}", "--size must be 1 to 30")
 }
 
 test "the last of a repeated option counts" with scenarios {
@@ -214,10 +228,9 @@ test "no grade is printed after a failure" with scenarios {
 test "a size that can't be solved is refused with the range that can" with scenarios {
   size = each("0", "-1", "9", "30", "31", "10000000000000000000")
   option = each("--grade", "--steps s.svg", "--steps=s.svg")
-  expect_size_refused(
-    each("--size {size} {option}", "{option} -n {size}"),
-    "1 to 8 with --grade or --steps",
-  )
+  arguments = each("--size {size} {option}", "{option} -n {size}")
+  files = each("--out p.svg", "--key k.svg", "--out p.svg --key k.svg")
+  expect_refused("{arguments} {files}", "--size must be 1 to 8 with --grade or --steps")
 }
 
 test "a level is found from the seed on, and 0 follows the largest seed" with scenarios {
@@ -320,19 +333,15 @@ test "a size that has no choice of level is refused with the range that has" wit
     "--grade --level=easy",
     "--steps s.svg --level easy",
   )
-  expect_size_refused("--size {size} {options}", "3 to 8 with --level")
+  expect_refused(
+    "--size {size} {options} {each_way_to_save()}",
+    "--size must be 3 to 8 with --level",
+  )
 }
 
 test "any other level is refused with those that are allowed" with scenarios {
   word = each("expert", "Easy", "eas", "1")
-  with_tool(() => {
-    expect run_command("--level {word} --out p.svg") == CommandResult {
-      exit_code: 2,
-      stderr: "cubes: --level has to be one of easy, medium, hard (see --help)\n",
-    }
-
-    expect read_file("p.svg") is none
-  })
+  expect_refused("--level {word} --out p.svg", "--level has to be one of easy, medium, hard")
 }
 
 test "the steps are saved beside a printed puzzle or a grade" with scenarios {
@@ -358,19 +367,6 @@ test "all three options combine, and each sheet's foot has the level" with scena
     for (name, usual) in [("p.svg", puzzle), ("k.svg", key), ("s.svg", steps_svg(4, 20))] {
       expect read_file(name) == usual.replace(">Size 4, seed 20<", ">Size 4, seed 20, medium<")
     }
-  })
-}
-
-test "old sheets stay if the size is too large for steps" with scenarios {
-  with_tool(() => {
-    write_file("p.svg", "an old puzzle\n")
-    write_file("s.svg", "old steps\n")
-    expect run_command("--size 9 --seed 7 --out p.svg --steps s.svg") == CommandResult {
-      exit_code: 2,
-      stderr: "cubes: --size must be 1 to 8 with --grade or --steps (see --help)\n",
-    }
-
-    expect read_file("p.svg") == "an old puzzle\n" and read_file("s.svg") == "old steps\n"
   })
 }
 
@@ -555,18 +551,6 @@ test "the usual shades give the usual sheets" with scenarios {
   })
 }
 
-// Runs the command with two old sheets in its folder, and expects nothing but this message.
-fn expect_shades_refused(arguments: Str, message: Str) {
-  with_tool(() => {
-    write_file("p.svg", "an old puzzle\n")
-    write_file("k.svg", "an old key\n")
-    expect run_command("--seed 7 {arguments}")
-      == CommandResult { exit_code: 2, stderr: "cubes: --shades {message} (see --help)\n" }
-    expect saved_sheet("p.svg") == "an old puzzle\n" and saved_sheet("k.svg") == "an old key\n"
-    expect read_file("s.svg") is none
-  })
-}
-
 test "shades in any other form are refused with the form" with scenarios {
   arguments = each(
     "--shades fff9c4,8fd694",
@@ -577,15 +561,15 @@ test "shades in any other form are refused with the form" with scenarios {
     "--shades -ff9c4,8fd694,e06666",
     "--shades",
   )
-  expect_shades_refused(
+  expect_refused(
     arguments,
-    "must be TOP,LEFT,RIGHT, each six hexadecimal digits, as in fff9c4,8fd694,e06666",
+    "--shades must be TOP,LEFT,RIGHT, each six hexadecimal digits, as in fff9c4,8fd694,e06666",
   )
 }
 
 test "good shades aren't blamed for another mistake" with scenarios {
   shades = each("--shades fff9c4,8fd694,e06666", "--shades=fff9c4,8fd694,e06666")
-  expect_size_refused("{shades} --size 31")
+  expect_refused("{shades} --size 31 {each_way_to_save()}", "--size must be 1 to 30")
 }
 
 test "a shade that would hide the bold edges is refused for any sheet" with scenarios {
@@ -593,16 +577,16 @@ test "a shade that would hide the bold edges is refused for any sheet" with scen
   dark = each("000000", "1d2433", "000080", "525252", "0000ff", "800080")
   colors[each(0..3)] = dark
   outputs = each("", "--grade --out p.svg", "--grade --key k.svg", "--grade --steps s.svg")
-  expect_shades_refused(
+  expect_refused(
     "--shades {colors.join(",")} {outputs}",
-    "#{dark} is too dark for the bold edges to show; choose a lighter colour",
+    "--shades #{dark} is too dark for the bold edges to show; choose a lighter colour",
   )
 }
 
 test "a deep blue that hides the bold edges is refused, though its hue differs" with scenarios {
-  expect_shades_refused(
+  expect_refused(
     "--size 10 --shades ffff00,0000e4,0000ff --out p.svg --key k.svg",
-    "#0000e4 is too dark for the bold edges to show; choose a lighter colour",
+    "--shades #0000e4 is too dark for the bold edges to show; choose a lighter colour",
   )
 }
 
@@ -649,9 +633,9 @@ test "that holds on each side of the limit" with scenarios {
 test "a fairly dark shade is only refused for a key whose bold edges are thin" with scenarios {
   deep = each("1565c0", "008000", "747474")
   shades = "--shades ffff00,ff0000,{deep}"
-  expect_shades_refused(
+  expect_refused(
     "--size {each(11, 30)} {shades} {each("", "--out p.svg")} --key k.svg",
-    "#{deep} is too dark for the bold edges to show; choose a lighter colour",
+    "--shades #{deep} is too dark for the bold edges to show; choose a lighter colour",
   )
 }
 
@@ -662,9 +646,9 @@ test "shades that look like one are refused for the key and the steps" with scen
     ("ffffff,ff0000,f2f2f2", "#ffffff and #f2f2f2"),
     ("ffff00,8FD694,#8fd694", "#8fd694 and #8fd694"),
   )
-  expect_shades_refused(
+  expect_refused(
     "--shades {shades} {each("--out p.svg --key k.svg", "--grade --steps s.svg")}",
-    "{pair} are too alike for the cubes to show; choose colours that differ more",
+    "--shades {pair} are too alike for the cubes to show; choose colours that differ more",
   )
 }
 
