@@ -56,17 +56,6 @@ test "the help says that an old puzzle needs its size as well as its seed" with 
   })
 }
 
-test "the key never replaces the puzzle" with scenarios {
-  with_tool(() => {
-    expect run_command("-n 2 --seed 1 --out a.svg --key ./a.svg") == CommandResult {
-      exit_code: 2,
-      stderr: "cubes: --key is the same file as --out, so the key wasn't saved\n",
-    }
-
-    expect read_file("a.svg") == puzzle_svg(2, 1)
-  })
-}
-
 test "a bad number is refused" with scenarios {
   arguments = each("--size 0", "--size=-1", "--size 31", "--size big", "--seed=-1", "--seed 1.5")
   with_tool(() => {
@@ -143,44 +132,6 @@ test "the help gives the range of sizes" with scenarios {
   with_tool(() => { expect run_command("--help").stdout.contains("(1 to 30)") })
 }
 
-test "a file that can't be saved is reported" with scenarios {
-  (arguments, unwritten) = each(
-    ("--out nowhere/a.svg", "the puzzle wasn't saved"),
-    ("--out a.svg --key nowhere/a.svg", "the key wasn't saved"),
-    (
-      "--out nowhere/a.svg --key k.svg --grade",
-      "the puzzle wasn't saved, the key wasn't saved and the grade wasn't printed",
-    ),
-  )
-  with_tool(() => {
-    expect run_command(arguments) == CommandResult {
-      exit_code: 1,
-      stderr: "cubes: \"nowhere/a.svg\": no such file or folder, so {unwritten}\n",
-    }
-  })
-}
-
-test "the puzzle stays if its key can't be saved, and no key is saved without it" with scenarios {
-  with_tool(() => {
-    expect run_command("-n 2 --seed 1 --out a.svg --key nowhere/key.svg").exit_code == 1
-    expect read_file("a.svg") == puzzle_svg(2, 1)
-    expect run_command("-n 2 --seed 1 --out nowhere/a.svg --key key.svg").exit_code == 1
-    expect read_file("key.svg") is none
-  })
-}
-
-test "a new puzzle replaces an old one even if its key's path can't be looked at" with scenarios {
-  with_tool(() => {
-    for name in ["a.svg", "file"] { write_file(name, "old") }
-    expect run_command("-n 2 --seed 1 --out a.svg --key file/key.svg") == CommandResult {
-      exit_code: 1,
-      stderr: "cubes: \"file/key.svg\": it isn't a folder, so the key wasn't saved\n",
-    }
-
-    expect read_file("a.svg") == puzzle_svg(2, 1)
-  })
-}
-
 test "a sheet replaces all of a longer file, so nothing of an old key is left in it"
     with scenarios {
   (puzzle, key) = (puzzle_svg(1, 1), key_svg(1, 1))
@@ -214,14 +165,6 @@ test "with a grade, the usual sheets are still saved to named files" with scenar
     expect run_command("--seed 7 --grade --out p.svg --key k.svg") == graded
     expect read_file("p.svg") == puzzle and read_file("k.svg") == key
     expect read_file("alone.svg") == key
-  })
-}
-
-test "no grade is printed after a failure" with scenarios {
-  (files, exit_code) = each(("--out nowhere/a", 1), ("--key nowhere/a", 1), ("--out a --key a", 2))
-  with_tool(() => {
-    result = run_command("--seed 7 --grade {files}")
-    expect result.exit_code == u8(exit_code) and result.stdout.is_empty()
   })
 }
 
@@ -370,64 +313,72 @@ test "all three options combine, and each sheet's foot has the level" with scena
   })
 }
 
-test "the steps never replace the puzzle or the key, and no grade follows" with scenarios {
-  (puzzle, key) = (puzzle_svg(4, 7), key_svg(4, 7))
-  (file, earlier) = each(("p.svg", "--out"), ("a.svg", "--key"))
-  unwritten = "the steps weren't saved and the grade wasn't printed"
-  with_tool(() => {
-    expect run_command("--size 4 --seed 7 --grade --out p.svg --key a.svg --steps {file}")
-      == CommandResult {
-        exit_code: 2,
-        stderr: "cubes: --steps is the same file as {earlier}, so {unwritten}\n",
-      }
+const no_puzzle = "the puzzle wasn't saved"
+const no_key = "the key wasn't saved"
+const no_steps = "the steps weren't saved"
+const no_grade = "the grade wasn't printed"
 
-    expect read_file("p.svg") == puzzle and read_file("a.svg") == key
-  })
-}
-
-test "a failure keeps what came before it, and stops the rest" with scenarios {
-  (files, exit_code, saved) = each(
-    ("--out no/p --key k --steps s", 1, ""),
-    ("--out p --key no/k --steps s", 1, "p"),
-    ("--out p --key p --steps s", 2, "p"),
-    ("--out p --key k --steps no/s", 1, "p k"),
+// Expects nothing but this message. Of p.svg for the puzzle and k.svg for the key, `saved` has
+// those that should be written first.
+fn expect_stopped(files: Str, exit_code: u8, message: Str, saved: [Str]) {
+  (arguments, size, given_seed) = each<(Str, Int, u64?)>(
+    ("", 4, none),
+    ("-n 2 --seed 1", 2, 1),
+    ("--seed 2", 4, 2),
+    ("--size 4 --seed 7", 4, 7),
   )
-  with_tool(() => {
-    result = run_command("--seed 7 --grade {files}")
-    expect result.exit_code == u8(exit_code) and result.stdout.is_empty()
-    expect ["p", "k", "s"].filter(name => read_file(name) is not none).join(" ") == saved
-  })
-}
-
-test "when the key can't be saved, the message says that the steps weren't either" with scenarios {
-  (files, puzzle, exit_code, reason) = each(
-    ("-o p.svg -k missing/k.svg", "p.svg", 1, `"missing/k.svg": no such file or folder`),
-    ("-o a.svg -k a.svg", "a.svg", 2, "--key is the same file as --out"),
-  )
-  with_tool(() => {
-    write_file("s.svg", "old steps\n")
-    expect run_command("--seed 2 {files} --steps s.svg") == CommandResult {
-      exit_code,
-      stderr: "cubes: {reason}, so the key wasn't saved and the steps weren't saved\n",
+  expect_only_saves(saved, () => {
+    write_file("file", "not a folder")
+    expect run_command("{arguments} {files}")
+      == CommandResult { exit_code, stderr: "cubes: {message}\n" }
+    for file in saved {
+      svg = saved_sheet(file)
+      seed = given_seed else seed_at_foot(svg)
+      expect svg == if file == "p.svg" { puzzle_svg(size, seed) } else { key_svg(size, seed) }
     }
-
-    expect read_file(puzzle) == puzzle_svg(4, 2) and read_file("s.svg") == "old steps\n"
   })
 }
 
-test "when the puzzle can't be saved, all four outputs are named, and an old key stays"
-    with scenarios {
-  with_tool(() => {
-    write_file("k.svg", "an old key\n")
-    expect run_command("--seed 7 --out missing/p.svg --key k.svg --steps s.svg --grade")
-      == CommandResult {
-        exit_code: 1,
-        stderr: `cubes: "missing/p.svg": no such file or folder, so the puzzle wasn't saved, `
-          + "the key wasn't saved, the steps weren't saved and the grade wasn't printed\n",
-      }
+test "a bad path keeps what came before it, and stops and names the rest" with scenarios {
+  (bad, reason) = each(
+    ("missing/p.svg", "no such file or folder"),
+    ("missing/k.svg", "no such file or folder"),
+    ("file/k.svg", "it isn't a folder"),
+  )
+  (files, saved, unwritten) = each(
+    ("--out {bad}", "", "{no_puzzle}"),
+    ("--out {bad} --grade", "", "{no_puzzle} and {no_grade}"),
+    ("--out {bad} --key k.svg", "", "{no_puzzle} and {no_key}"),
+    ("--out {bad} --key k.svg --grade", "", "{no_puzzle}, {no_key} and {no_grade}"),
+    (
+      "--out {bad} --key k.svg --steps s.svg --grade",
+      "",
+      "{no_puzzle}, {no_key}, {no_steps} and {no_grade}",
+    ),
+    ("--key {bad} --grade", "", "{no_key} and {no_grade}"),
+    ("--out p.svg --key {bad}", "p.svg", "{no_key}"),
+    ("-o p.svg -k {bad} --steps s.svg", "p.svg", "{no_key} and {no_steps}"),
+    ("-o p.svg -k {bad} --steps s.svg --grade", "p.svg", "{no_key}, {no_steps} and {no_grade}"),
+    ("-o p.svg -k k.svg --steps {bad} --grade", "p.svg k.svg", "{no_steps} and {no_grade}"),
+  )
+  expect_stopped(files, 1, "\"{bad}\": {reason}, so {unwritten}", saved.words().list())
+}
 
-    expect read_file("k.svg") == "an old key\n" and read_file("s.svg") is none
-  })
+test "the key never replaces the puzzle, and nothing follows it" with scenarios {
+  (later, unwritten) = each(
+    ("", "{no_key}"),
+    ("--grade", "{no_key} and {no_grade}"),
+    ("--steps s.svg", "{no_key} and {no_steps}"),
+    ("--steps s.svg --grade", "{no_key}, {no_steps} and {no_grade}"),
+  )
+  files = "--out p.svg --key {each("p.svg", "./p.svg")} {later}"
+  expect_stopped(files, 2, "--key is the same file as --out, so {unwritten}", ["p.svg"])
+}
+
+test "the steps never replace the puzzle or the key, and no grade follows" with scenarios {
+  (file, earlier) = each(("p.svg", "--out"), ("k.svg", "--key"))
+  message = "--steps is the same file as {earlier}, so {no_steps} and {no_grade}"
+  expect_stopped("--grade --out p.svg --key k.svg --steps {file}", 2, message, ["p.svg", "k.svg"])
 }
 
 // Each file is "" if its option is left out. What arrived is judged by the files and the output.
