@@ -34,7 +34,7 @@ test "a board has the model's moves, as a key is laid in any order" (seed: u64) 
   expect board.is_finished()
 }
 
-test "so it does with any bold edges, and with wrong diamonds placed" (seed: u64) {
+test "a board has the model's moves, with any bold edges and wrong diamonds placed" (seed: u64) {
   hexagon = Hexagon { size: 3 }
   var rng = random.new(seed)
   clues = Set.of(rng.sample(hexagon.inner_edges(), rng.below(20)))

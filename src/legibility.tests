@@ -13,7 +13,7 @@ const page = Area { left: 0.0, top: 0.0, right: 720.0, bottom: 960.0 }
 const units_per_mm = 4.0
 
 // The checks share one test, since a large puzzle takes seconds to make.
-test "at every size that's accepted, both sheets can be read on paper" {
+test "at every size that's accepted, the puzzle and the key can be read on paper" {
   set_time_limit(120s)
   hexagon = Hexagon { size: each(1..=max_size) }
   puzzle = Puzzle.from_seed(hexagon, 7)
@@ -21,21 +21,21 @@ test "at every size that's accepted, both sheets can be read on paper" {
   expect_legible(sheet.key_sheet(puzzle, 7), hexagon.size)
 }
 
-test "so can a puzzle with its bold edges anywhere, as another seed might put them" {
+test "a puzzle can be read on paper wherever a seed might put its bold edges" {
   set_time_limit(120s)
   hexagon = Hexagon { size: each(1..=max_size) }
   svg = sheet.puzzle_sheet(hexagon, Set.of(hexagon.inner_edges()), u64.max_value())
   expect_legible(svg, hexagon.size)
 }
 
-test "so can the steps, at every size that has them" {
+test "the steps can be read on paper, at every size that has them" {
   set_time_limit(120s)
   hexagon = Hexagon { size: each(1..=max_solved_size) }
   seed = first_seed_of(:hard, hexagon, 0, 200) else 0
   expect_legible_steps(steps_svg(hexagon.size, seed), hexagon.size)
 }
 
-test "so can an expert puzzle's steps, and those with the longest foot" {
+test "an expert puzzle's steps can be read on paper, and so can those with the longest foot" {
   (size, seed, level) = each<(Int, u64, Level?)>((7, 972, none), (8, u64.max_value(), :medium))
   expect_legible_steps(
     sheet.steps_sheet(Puzzle.from_seed(Hexagon { size }, seed), seed, level),
@@ -43,19 +43,19 @@ test "so can an expert puzzle's steps, and those with the longest foot" {
   )
 }
 
-test "so can the numbers, on shades of any color" (shades: Shades) {
+test "the numbers can be read on shades of any color" (shades: Shades) {
   puzzle = Puzzle.from_seed(Hexagon { size: 2 }, 112)
   expect_clear_numbering(marks(sheet.steps_sheet(puzzle, 112, none, shades)), least_in_color: 0.3)
 }
 
-test "so can the numbers on bright red and on green, which print as dark grays" {
+test "the numbers can be read on bright red and on green, which print as dark grays" {
   shades = Shades.read("ffff00,ff0000,008000") else panic("not shades")
   svg = sheet.steps_sheet(Puzzle.from_seed(Hexagon { size: 4 }, 20), 20, none, shades)
   expect_clear_numbering(marks(svg), least_in_color: 0.3)
 }
 
 // The two grays are on either side of the middle lightness.
-test "so can rings and dots, on a dark shade in any direction" {
+test "rings and dots can be seen on a dark shade, in any direction" {
   (blue, below, above) = (Shade { rgb: 0xff }, Shade { rgb: 0x636363 }, Shade { rgb: 0x646464 })
   (top, left, right) = each((blue, below, above), (above, blue, below), (below, above, blue))
   puzzle = Puzzle.from_seed(Hexagon { size: 4 }, 20)

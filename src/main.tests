@@ -56,7 +56,7 @@ test "the help says that an old puzzle needs its size as well as its seed" with 
   })
 }
 
-test "a bad number is refused" with scenarios {
+test "a bad size or seed is refused with its option's name" with scenarios {
   arguments = each("--size 0", "--size=-1", "--size 31", "--size big", "--seed=-1", "--seed 1.5")
   with_tool(() => {
     result = run_command(arguments)
@@ -99,7 +99,7 @@ test "a size that can't be read on paper is refused with the range" with scenari
   expect_refused("{size} {each_way_to_save()}", "--size must be 1 to 30")
 }
 
-test "so is any whole number outside it, however long" (number: Int, zeros: u8) with scenarios {
+test "any size outside 1 to 30 is refused, however long" (number: Int, zeros: u8) with scenarios {
   digits = "{number}" + "0".repeat(zeros)
   if digits.to_int() is some(size) and 1 <= size <= 30 { return }
   expect_refused("--size {digits} {each_way_to_save()}", "--size must be 1 to 30")
@@ -282,7 +282,7 @@ test "a size that has no choice of level is refused with the range that has" wit
   )
 }
 
-test "any other level is refused with those that are allowed" with scenarios {
+test "a level other than easy, medium or hard is refused with those words" with scenarios {
   word = each("expert", "Easy", "eas", "1")
   expect_refused("--level {word} --out p.svg", "--level has to be one of easy, medium, hard")
 }
@@ -301,7 +301,7 @@ test "the steps are saved beside a printed puzzle or a grade" with scenarios {
   })
 }
 
-test "all three options combine, and each sheet's foot has the level" with scenarios {
+test "--level, --grade and --steps combine, and each sheet's foot has the level" with scenarios {
   (puzzle, key) = (puzzle_svg(4, 20), key_svg(4, 20))
   files = "--out p.svg --key k.svg --steps s.svg"
   with_tool(() => {
@@ -413,7 +413,7 @@ test "wherever the outputs go, the message names just those that didn't arrive" 
   })
 }
 
-test "so it does whenever the disk fills up" with scenarios {
+test "whenever the disk fills up, the message names just what didn't arrive" with scenarios {
   free_bytes = 500 * each(0..16)
   with_tool(() => {
     scenarios.main_host().edit_disk(disk => { disk.free_bytes = free_bytes })
@@ -502,7 +502,7 @@ test "the usual shades give the usual sheets" with scenarios {
   })
 }
 
-test "shades in any other form are refused with the form" with scenarios {
+test "shades that aren't TOP,LEFT,RIGHT in hexadecimal are refused with that form" with scenarios {
   arguments = each(
     "--shades fff9c4,8fd694",
     "--shades fff9c4,8fd694,e0666g --out p.svg --key k.svg",
@@ -577,7 +577,7 @@ test "a shade is too dark just if bold edges have under 2 to 1 on it" (red: u8, 
 }
 
 // The last two are the nearest of all colors, with 1.9999996 and 2.0000003.
-test "that holds on each side of the limit" with scenarios {
+test "shades just either side of 2 to 1 contrast are judged by it" with scenarios {
   expect_judged_by_contrast(each("#525252", "#535353", "#773397", "#882196"))
 }
 

@@ -10,27 +10,27 @@ fn expect_sound(puzzle: Puzzle) {
   expect_sound_puzzle(puzzle.key.hexagon.size, clues, key)
 }
 
-test "a puzzle has one solution and no spare clue" {
+test "a puzzle of size 1 to 3 has one solution and no spare clue" {
   expect_sound(Puzzle.from_seed(Hexagon { size: each(1..=3) }, u64(each(0..12))))
 }
 
-test "so does a puzzle of the usual size" {
+test "a puzzle of the usual size has one solution and no spare clue" {
   set_time_limit(120s)
   expect_sound(Puzzle.from_seed(Hexagon { size: 4 }, u64(each(0..100))))
 }
 
-test "so does a larger puzzle" {
+test "a puzzle of size 5 to 8 has one solution and no spare clue" {
   set_time_limit(120s)
   (size, seeds) = each((5, 50), (6, 30), (7, 5), (8, 2))
   expect_sound(Puzzle.from_seed(Hexagon { size }, u64(each(0..seeds))))
 }
 
-test "so does a puzzle from any seed" (seed: u64) {
+test "a puzzle from any seed has one solution and no spare clue" (seed: u64) {
   set_time_limit(120s)
   expect_sound(Puzzle.from_seed(Hexagon { size: 4 }, seed))
 }
 
-test "so does a puzzle for any stack, from an empty room to a full one" {
+test "any stack, from an empty room to a full one, gives one solution and no spare clue" {
   cubes = each(0..=8)
   var rng = random.new(each(0..4)), key = Tiling.empty_room(Hexagon { size: 2 }), placed = 0
   while placed < cubes {
@@ -68,7 +68,7 @@ test "a seed makes the same puzzle as it always has" {
       + "0,2,y 1,0,y 1,3,y 2,-3,y 2,-4,y 2,4,z 2,5,x 3,5,x 4,3,z 4,5,x 5,3,z"
 }
 
-test "so does a large seed, with none of its bits lost" {
+test "a large seed makes the same puzzle as it always has, with none of its bits lost" {
   expect bold_edges_of(4, 999_999)
     == "-1,-3,z -1,2,z -2,1,z 0,-2,x 0,0,y 0,1,y 0,3,z 1,4,z 2,-2,y 2,2,y 3,2,x"
   expect bold_edges_of(4, 0x1_0000_0007)
@@ -80,7 +80,7 @@ test "so does a large seed, with none of its bits lost" {
 }
 
 // A change can move some puzzles and not others, so this pins 25 of each size by their digest.
-test "so do seeds from all over the range of new puzzles" {
+test "seeds from all over the fresh range make the same puzzles as they always have" {
   (size, pinned) = each(
     (2, "850383fddbf5532e"),
     (3, "e4ea08c095625fbf"),

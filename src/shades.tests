@@ -6,7 +6,7 @@ test "any colors are read, in either case and with or without a #" (shades: Shad
   expect Shades.read(written) == shades and Shades.read(written.replace("#", "")) == shades
 }
 
-test "a color in any other form is refused, wherever it is" {
+test "a color that isn't six hexadecimal digits is refused, on any face" {
   var colors: List<Text> = ["fff9c4", "8fd694", "e06666"]
   colors[each(0..3)] = each(
     "",
@@ -34,7 +34,7 @@ test "a color in any other form is refused, wherever it is" {
   expect Shades.read(colors.join(",")) is none
 }
 
-test "so is anything but three colors with commas between them" {
+test "anything but three colors with commas between them is refused" {
   text = each(
     "",
     "fff9c4",

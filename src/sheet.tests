@@ -45,7 +45,7 @@ test "the key has one shade for each direction, and the pale one faces up" {
   expect shades.has(([(0, 0), (1, -1), (1, 1), (2, 0)], "#fdf0c8"))
 }
 
-test "both sheets say how to make them again" {
+test "the puzzle and the key say how to make them again" {
   (puzzle, key) = (puzzle_svg(2, 77), key_svg(2, 77))
   expect puzzle.contains(">Size 2, seed 77<") and key.contains(">Size 2, seed 77<")
 }

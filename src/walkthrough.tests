@@ -24,9 +24,11 @@ test "the steps follow the rules, and the model finds the same level in an order
   expect_as_the_model_says(size, u64(each(0..seeds)))
 }
 
-test "so they do for any seed" (seed: u64) { expect_as_the_model_says(4, seed) }
+test "for any seed, the steps and the level are as the model says" (seed: u64) {
+  expect_as_the_model_says(4, seed)
+}
 
-test "so they do for an expert puzzle" {
+test "for an expert puzzle, the steps and the level are as the model says" {
   set_time_limit(120s)
   expect_as_the_model_says(7, 972)
 }
