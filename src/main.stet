@@ -9,7 +9,7 @@ import ./seeds { Tries, choose_seed, max_tries }
 import ./sheet
 import ./walkthrough { Walkthrough }
 
-fn main() -> u8 { command(max_tries) }
+pub fn main() -> u8 { command(max_tries) }
 
 // No known run of seeds is as long as the real limit, so tests pass a lower one.
 fn command(tries: Tries) -> u8 {
