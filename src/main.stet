@@ -12,7 +12,7 @@ import ./walkthrough { Walkthrough }
 pub fn main() -> u8 { command(max_tries) }
 
 // No known run of seeds is as long as the real limit, so tests pass a lower one.
-fn command(tries: Tries) -> u8 {
+pub fn command(tries: Tries) -> u8 {
   options = read_options() catch e { return cli.report(e) }
   run(options, tries) catch e {
     return match e {
