@@ -2,23 +2,9 @@
 # Sends each two of the outputs to files by every pair of routes. If the files differ, both must
 # arrive. If they're one file, it must hold the earlier, and the command must exit with 2.
 set -eu
+. "$(dirname "$0")/helpers.sh"
 
 "$PROGRAM" --size 2 --seed 7 --out out --key key --steps steps --grade > grade
-
-# Usage: send OPTION ROUTE FILE. Adds to $command, and sets $place to where the sheet should end up.
-send() {
-  place=$3
-  case $2 in
-    name) command="$command $1 $3" ;;
-    old_file) touch "$3"; command="$command $1 ./$3" ;;
-    link) ln -s "$3" "link$1"; command="$command $1 link$1" ;;
-    hard_link) touch "$3"; place=hard$1; ln "$3" "$place"; command="$command $1 $place" ;;
-    printed) command="$command >> $3" ;;
-    stdout) command="$command $1 /dev/stdout >> $3" ;;
-    stderr) command="$command $1 /dev/stderr 2>> $3" ;;
-    descriptor) command="$command $1 /dev/fd/3 3>> $3" ;;
-  esac
-}
 
 # Usage: holds FILE SHEET. A sheet that goes to standard error shares it with the refusal, and with
 # a note that a test build's runtime prints.

@@ -2,22 +2,18 @@
 # Sends each output to a file of its own or to /dev/null, by every mix of routes. The command must
 # succeed, and each output that was kept must arrive.
 set -eu
+. "$(dirname "$0")/helpers.sh"
 
 "$PROGRAM" --size 2 --seed 7 --out out --key key --steps steps --grade > grade
 ln -s /dev/null link
 ln -s link link_to_link
 
-# Usage: send SHEET ROUTE. Adds to $command, and to $kept if the sheet should arrive.
-send() {
+# Usage: keep_or_discard SHEET ROUTE. Adds to $command, and to $kept if the sheet should arrive.
+keep_or_discard() {
   case $2 in
-    kept) command="$command --$1 kept_$1"; kept="$kept $1" ;;
-    name) command="$command --$1 /dev/null" ;;
-    other_name) command="$command --$1 /dev/./null" ;;
-    link | link_to_link) command="$command --$1 $2" ;;
-    printed) command="$command > /dev/null" ;;
-    stdout) command="$command --$1 /dev/stdout > /dev/null" ;;
-    stderr) command="$command --$1 /dev/stderr 2> /dev/null" ;;
-    descriptor) command="$command --$1 /dev/fd/3 3> /dev/null" ;;
+    kept) send "--$1" name "kept_$1"; kept="$kept $1" ;;
+    /dev/* | link*) send "--$1" name "$2" ;;
+    *) send "--$1" "$2" /dev/null '>' ;;
   esac
 }
 
@@ -31,15 +27,15 @@ try() {
     *) command="$command --grade > kept_grade"; kept=grade ;;
   esac
 
-  send out "$1"
-  send key "$2"
-  send steps "$3"
+  keep_or_discard out "$1"
+  keep_or_discard key "$2"
+  keep_or_discard steps "$3"
   rm -f kept_*
   eval "$command" || return 1
   for output in $kept; do cmp "$output" "kept_$output" || return 1; done
 }
 
-routes='kept name other_name link link_to_link stdout stderr descriptor'
+routes='kept /dev/null /dev/./null link link_to_link stdout stderr descriptor'
 failures=0
 for out in printed $routes; do
   for key in $routes; do
@@ -57,14 +53,10 @@ test -L link
 test -c /dev/null
 
 # Two outputs in any other file are still refused.
-code=0
-"$PROGRAM" --out link --key a.svg --steps a.svg 2> err || code=$?
-test "$code" = 2
+expect_exit 2 --out link --key a.svg --steps a.svg
 grep -q "steps is the same file as --key, so the steps weren't saved$" err
 
 # A closed stream isn't a way to throw an output away, even if the runtime puts /dev/null there.
 for options in '' '--out /dev/stdout' '--out /dev/null --grade'; do
-  code=0
-  "$PROGRAM" $options >&- 2> err || code=$?
-  test "$code" = 1
+  expect_exit 1 $options >&-
 done

@@ -1,6 +1,7 @@
 #!/bin/sh
 # Tries the built program, $PROGRAM, in an empty folder.
 set -eu
+. "$(dirname "$0")/helpers.sh"
 
 "$PROGRAM" --help | grep -q usage
 
@@ -10,17 +11,13 @@ cmp puzzle.svg printed.svg
 grep -q 'class="diamonds"' key.svg
 
 # The key never replaces a puzzle that the shell sent to the same file, or follows it down a pipe.
-code=0
-"$PROGRAM" --size 5 --seed 7 --key both.svg > both.svg 2> err || code=$?
-test "$code" = 2
+expect_exit 2 --size 5 --seed 7 --key both.svg > both.svg
 cmp puzzle.svg both.svg
 grep -q 'the same file as standard output' err
 "$PROGRAM" --size 5 --seed 7 --key /dev/stdout 2> err | cmp puzzle.svg -
 
 # Nor is the key lost by being printed to the file that the puzzle has just replaced.
-code=0
-"$PROGRAM" --size 5 --seed 7 --out both.svg --key /dev/stdout > both.svg 2> err || code=$?
-test "$code" = 2
+expect_exit 2 --size 5 --seed 7 --out both.svg --key /dev/stdout > both.svg
 cmp puzzle.svg both.svg
 grep -q 'the same file as --out' err
 
@@ -30,9 +27,7 @@ cmp key.svg again.svg
 "$PROGRAM" --size 5 --seed 7 --out /dev/null --key /dev/stdout | cmp key.svg -
 
 # Nor does the grade's line follow a sheet into its file, or down a pipe.
-code=0
-"$PROGRAM" --size 5 --seed 7 --grade --key both.svg > both.svg 2> err || code=$?
-test "$code" = 2
+expect_exit 2 --size 5 --seed 7 --grade --key both.svg > both.svg
 cmp key.svg both.svg
 grep -q "standard output is the same file as --key, so the grade wasn't printed" err
 "$PROGRAM" --size 5 --seed 7 --grade --out /dev/stdout 2> err | cmp puzzle.svg -
@@ -41,13 +36,9 @@ grep -q "standard output is the same file as --key, so the grade wasn't printed"
 "$PROGRAM" --out /dev/null --grade > /dev/null
 
 # What can't be printed is named too, with all that follows it and nothing before.
-code=0
-"$PROGRAM" --size 5 --seed 7 --key k.svg > /dev/full 2> err || code=$?
-test "$code" = 1
+expect_exit 1 --size 5 --seed 7 --key k.svg > /dev/full
 grep -q "the disk is full, so the puzzle wasn't saved and the key wasn't saved$" err
-code=0
-"$PROGRAM" --size 5 --seed 7 --key k.svg --grade > /dev/full 2> err || code=$?
-test "$code" = 1
+expect_exit 1 --size 5 --seed 7 --key k.svg --grade > /dev/full
 grep -q "the disk is full, so the grade wasn't printed$" err
 cmp key.svg k.svg
 
@@ -68,9 +59,7 @@ test "$(head -n 1 both)" = "$note"
 "$PROGRAM" $moved > printed.svg 2>&-
 cmp hard.svg printed.svg
 
-code=0
-"$PROGRAM" --size 0 2> err || code=$?
-test "$code" = 2
+expect_exit 2 --size 0
 
 # A puzzle far larger than anyone would solve has its 3 * 30 * 30 diamonds.
 "$PROGRAM" --size 30 --seed 18446744073709551615 --out large.svg --key large-key.svg
