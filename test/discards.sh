@@ -52,6 +52,9 @@ test "$failures" = 0
 test -L link
 test -c /dev/null
 
+# A sheet and the grade can both be thrown away.
+"$PROGRAM" --out /dev/null --grade > /dev/null
+
 # Two outputs in any other file are still refused.
 expect_exit 2 --out link --key a.svg --steps a.svg
 grep -q "steps is the same file as --key, so the steps weren't saved$" err

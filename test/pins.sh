@@ -23,7 +23,12 @@ test "$(cksum < small)" = "1288738170 536707"
 sheets 11 30 7 999999 > large
 test "$(sed '/id="hexagon"/s/ stroke-width="[^"]*"//g' large | cksum)" = "2932559549 5382063"
 
-# So is every byte of the steps, with the usual shades given or not.
+# At the largest size and seed, the bold edges are pinned.
+"$PROGRAM" --size 30 --seed 18446744073709551615 --out large.svg
+bold=$(grep 'id="hexagon"' large.svg | grep -o 'class="bold" d="[^"]*"' | cksum)
+test "$bold" = "2623430846 8489"
+
+# Every byte of the steps is pinned, with the usual shades given or not.
 for shades in '' --shades=fdf0c8,eda55c,5f8fb8; do
   for size in 1 2 3 4 5 6 7 8; do
     "$PROGRAM" --size "$size" --seed 972 --out /dev/null --steps /dev/stdout $shades

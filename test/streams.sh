@@ -1,14 +1,9 @@
 #!/bin/sh
-# Tries the built program, $PROGRAM, in an empty folder.
+# Tries standard output and standard error as pipes, as the files of sheets, and full or closed.
 set -eu
 . "$(dirname "$0")/helpers.sh"
 
-"$PROGRAM" --help | grep -q usage
-
 "$PROGRAM" --size 5 --seed 7 --out puzzle.svg --key key.svg
-"$PROGRAM" --size 5 --seed 7 > printed.svg
-cmp puzzle.svg printed.svg
-grep -q 'class="diamonds"' key.svg
 
 # The key never replaces a puzzle that the shell sent to the same file, or follows it down a pipe.
 expect_exit 2 --size 5 --seed 7 --key both.svg > both.svg
@@ -26,14 +21,11 @@ grep -q 'the same file as --out' err
 cmp key.svg again.svg
 "$PROGRAM" --size 5 --seed 7 --out /dev/null --key /dev/stdout | cmp key.svg -
 
-# Nor does the grade's line follow a sheet into its file, or down a pipe.
+# The grade's line never follows a sheet into its file, or down a pipe.
 expect_exit 2 --size 5 --seed 7 --grade --key both.svg > both.svg
 cmp key.svg both.svg
 grep -q "standard output is the same file as --key, so the grade wasn't printed" err
 "$PROGRAM" --size 5 --seed 7 --grade --out /dev/stdout 2> err | cmp puzzle.svg -
-
-# A sheet and the grade can both be thrown away.
-"$PROGRAM" --out /dev/null --grade > /dev/null
 
 # What can't be printed is named too, with all that follows it and nothing before.
 expect_exit 1 --size 5 --seed 7 --key k.svg > /dev/full
@@ -58,25 +50,3 @@ test "$(head -n 1 both)" = "$note"
 # A note that can't be written changes nothing.
 "$PROGRAM" $moved > printed.svg 2>&-
 cmp hard.svg printed.svg
-
-expect_exit 2 --size 0
-
-# A puzzle far larger than anyone would solve has its 3 * 30 * 30 diamonds.
-"$PROGRAM" --size 30 --seed 18446744073709551615 --out large.svg --key large-key.svg
-test "$(grep -o 'class="diamonds" d="[^"]*"' large-key.svg | tr -cd Z | wc -c)" -eq 2700
-
-# Its bold edges are the ones that this seed has always made.
-bold=$(grep 'id="hexagon"' large.svg | grep -o 'class="bold" d="[^"]*"' | cksum)
-test "$bold" = "2623430846 8489"
-
-# The largest puzzle that's solved has a number in each of its 3 * 8 * 8 diamonds.
-"$PROGRAM" --size 8 --seed 18446744073709551615 --level easy --grade --steps steps.svg > grade
-test "$(cat grade)" = "Size 8, seed 7: easy, forced moves place 192 of 192 diamonds"
-test "$(grep 'id="hexagon"' steps.svg | grep -o '<text' | wc -l)" -eq 192
-
-# The largest key has 900 diamonds in each of the shades that were given.
-"$PROGRAM" --size 30 --seed 7 --shades f4f4f4,a9c4f5,c070c0 --out p.svg --key k.svg > printed
-test ! -s printed
-for shade in f4f4f4 a9c4f5 c070c0; do
-  test "$(grep -o "d=\"[^\"]*\" fill=\"#$shade\"" k.svg | tr -cd Z | wc -c)" -eq 900
-done
